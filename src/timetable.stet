@@ -1,0 +1,113 @@
+// What the trains make possible. Every other rule of the game rests on `Timetable.allows`.
+import ./clock { Minute }
+
+pub const station_count = 6
+
+pub type Station = Int where 0 <= it < station_count
+pub type TrainNumber = Int where it > 0
+pub type Place = station(Station) | train(TrainNumber)
+
+// A train's run from one station to the next.
+pub data Hop { train: TrainNumber, from: Station, to: Station, departs: Minute, arrives: Minute }
+  where departs < arrives
+
+// A day's travel. Between hops, the traveller waits at the station.
+pub data Journey { start: Station, hops: List<Hop> = [] }
+
+pub type Timetable {
+  pub readonly change_minutes: [Minute; station_count],
+  pub readonly hops: List<Hop>,
+}
+  claim every later in 0..@hops.size {
+    every earlier in 0..later { @hops[earlier].departs <= @hops[later].departs }
+  }
+
+pub fn Timetable.new(change_minutes: [Minute; station_count], hops: [Hop]) -> Timetable {
+  claim result.change_minutes == change_minutes and is_permutation(result.hops, hops)
+
+  Timetable { change_minutes, hops: hops.sorted_by(hop => hop.departs) }
+}
+
+// Whether a traveller could really make this journey. It's worded apart from the code below.
+pub spec fn Timetable.allows(self, journey: Journey) -> Bool {
+  hops = journey.hops
+  (every hop in hops { @hops.has(hop) })
+    and (hops.size == 0 or hops[0].from == journey.start)
+    and every at in 1..hops.size {
+      hops[at].from == hops[at - 1].to
+        and hops[at].departs - hops[at - 1].arrives
+          >= if hops[at].train == hops[at - 1].train { 0 } else { @change_minutes[hops[at].from] }
+    }
+}
+
+// Whether someone who has made `journey` so far is in time for `next`. Staying aboard is free.
+pub fn Timetable.can_catch(self, journey: Journey, next: Hop) -> Bool {
+  last = journey.hops.last() else return next.from == journey.start
+  change = if next.train == last.train { 0 } else { @change_minutes[last.to] }
+  next.from == last.to and last.arrives + change <= next.departs
+}
+
+// Returns every journey from `start`, including the one that stays there all day. Their number
+// grows exponentially with the trains, and is some thousands for a railway of this game's size.
+pub fn Timetable.journeys_from(self, start: Station) -> List<Journey> {
+  claim every journey in result { journey.start == start and @allows(journey) }
+  claim every journey: Journey {
+    if journey.start == start and @allows(journey) { result.has(journey) }
+  }
+
+  var journeys: List<Journey> = [Journey { start }]
+  for at, hop in @hops {
+    invariant every journey in journeys { journey.start == start and @allows(journey) }
+    invariant @lists_all(journeys, start, at)
+
+    longer = journeys.filter(journey => @can_catch(journey, hop)).map(journey => journey.then(hop))
+    prove every journey: Journey {
+      if journey.start == start and @allows(journey) and journey.ends_among(@hops[..at + 1]) {
+        journeys.has(journey) or longer.has(journey)
+      }
+    } by {
+      if not journey.ends_among(@hops[..at]) {
+        @extends_an_earlier_journey(journey, at)
+        prove journeys.has(journey.before_last())
+      }
+    }
+
+    journeys.append(longer)
+  }
+
+  journeys
+}
+
+fn Journey.then(self, hop: Hop) -> Journey { Journey { start: @start, hops: @hops + [hop] } }
+
+spec fn Journey.ends_among(self, hops: [Hop]) -> Bool {
+  @hops.size == 0 or hops.has(@hops[@hops.size - 1])
+}
+
+spec fn Journey.before_last(self) -> Journey {
+  Journey { start: @start, hops: @hops[..max(@hops.size - 1, 0)] }
+}
+
+spec fn Timetable.lists_all(self, journeys: [Journey], start: Station, hop_count: Int) -> Bool {
+  0 <= hop_count <= @hops.size and every journey: Journey {
+    if journey.start == start and @allows(journey) and journey.ends_among(@hops[..hop_count]) {
+      journeys.has(journey)
+    }
+  }
+}
+
+// The hops are in order of departure, so all of a journey but its last hop comes earlier in the
+// list.
+proof fn Timetable.extends_an_earlier_journey(self, journey: Journey, at: Int) {
+  require 0 <= at < @hops.size and @allows(journey) and journey.hops.last() == @hops[at]
+
+  claim @allows(journey.before_last()) and journey.before_last().ends_among(@hops[..at])
+  claim @can_catch(journey.before_last(), @hops[at])
+  claim journey.hops == journey.before_last().hops + [@hops[at]]
+}
+
+// In the minute that a train calls, its passengers count as being at that station.
+pub fn Journey.place_at(self, time: Minute) -> Place {
+  hop = @hops.last_where(hop => hop.departs < time) else return :station(@start)
+  if time < hop.arrives { :train(hop.train) } else { :station(hop.to) }
+}
