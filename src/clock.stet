@@ -1,7 +1,13 @@
-// Times of day, as the timetable prints them.
+// Times of day, and the hours that a case covers.
 
 // The minutes since midnight.
 pub type Minute = Int where 0 <= it < 24 * 60
+
+pub const day_starts: Minute = 9 * 60
+pub const day_ends: Minute = 17 * 60
+
+// Questions are asked, and witnesses found, on the hour and the half hour.
+pub const half_hour = 30
 
 pub fn format(time: Minute) -> Text { "{(time / 60).zero_pad(2)}:{(time % 60).zero_pad(2)}" }
 
