@@ -1,6 +1,6 @@
 import cli
 import random
-import ./railway
+import ./mystery
 import ./railway_text
 
 type CaseNumber = Int where it >= 1
@@ -16,6 +16,7 @@ fn main() -> u8 {
   options = cli.read<Options>("alibi") catch e { return cli.report(e) }
   number = options.case else (1 + Random.below(99_999))
   var rng = random.new(number)
-  Console.print(railway_text.timetable_page(railway.generate(edit rng)))
+  case = mystery.generate(edit rng)
+  Console.print(railway_text.timetable_page(case.setting.railway))
   0
 }

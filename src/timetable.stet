@@ -111,3 +111,37 @@ pub fn Journey.place_at(self, time: Minute) -> Place {
   hop = @hops.last_where(hop => hop.departs < time) else return :station(@start)
   if time < hop.arrives { :train(hop.train) } else { :station(hop.to) }
 }
+
+// `place_at` puts a traveller on each train while it runs, and on the platform in between.
+pub proof fn place_follows_the_timetable(timetable: Timetable, journey: Journey, time: Minute) {
+  require timetable.allows(journey)
+
+  claim if journey.hops.size == 0 or time <= journey.hops[0].departs {
+    journey.place_at(time) == :station(journey.start)
+  }
+
+  claim every hop in journey.hops {
+    if hop.departs < time < hop.arrives { journey.place_at(time) == :train(hop.train) }
+  }
+
+  claim every at, hop in journey.hops {
+    if hop.arrives <= time
+        and (at + 1 == journey.hops.size or time <= journey.hops[at + 1].departs) {
+      journey.place_at(time) == :station(hop.to)
+    }
+  }
+
+  prove every later in 0..journey.hops.size {
+    every earlier in 0..later { journey.hops[earlier].arrives <= journey.hops[later].departs }
+  } by {
+    timetable.runs_forward(journey, later)
+  }
+}
+
+proof fn Timetable.runs_forward(self, journey: Journey, later: Int) {
+  require @allows(journey) and 0 <= later < journey.hops.size
+
+  claim every earlier in 0..later { journey.hops[earlier].arrives <= journey.hops[later].departs }
+
+  if later > 0 { @runs_forward(journey, later - 1) }
+}

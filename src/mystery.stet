@@ -1,0 +1,98 @@
+// A case: the railway, the crime, and what both sides know before the first question. It holds
+// nothing about the journey that the suspect really made.
+import random { Rng }
+import ./clock { Minute, day_ends }
+import ./railway { Railway, pick }
+import ./timetable { Journey, Station, station_count }
+
+// The clock was striking, but nobody counted the strokes.
+pub const crime_hours: [Minute; 5] = [11 * 60, 12 * 60, 13 * 60, 14 * 60, 15 * 60]
+
+// With fewer journeys than this on either side, there's too little to choose from or to work out.
+const enough_journeys = 40
+
+// Each of these is followed by the name of the scene.
+const crimes: List<Text> = [
+  "Colonel Pargeter was shot in the waiting room at",
+  "Lady Orme's emeralds vanished from the cloakroom at",
+  "The only copy of Sir Hector's will was burned in the porters' stove at",
+  "The bishop's tea was poisoned in the refreshment room at",
+  "The colliery payroll was lifted from the parcels office at",
+  "A blackmailer was pushed from the footbridge at",
+  "The Admiralty's submarine plans were taken from a locked trunk at",
+  "The vicar's prize marrow was stabbed to pulp on the platform at",
+]
+
+// The suspect was at `home` when the day began, and at `arrested_at` when it ended.
+pub data Setting {
+  railway: Railway,
+  crime: Text,
+  scene: Station,
+  home: Station,
+  arrested_at: Station,
+}
+
+// Whether the timetable allows the journey, and it fits the two facts that the case opens with.
+pub spec fn Setting.is_possible(self, journey: Journey) -> Bool {
+  @railway.timetable.allows(journey)
+    and journey.start == @home
+    and journey.place_at(day_ends) == :station(@arrested_at)
+}
+
+// Whether the journey is at the scene as the clock strikes. Passing through at another time is no
+// crime.
+pub fn Setting.is_guilty(self, journey: Journey) -> Bool {
+  claim result == any hour in 11..=15 { journey.place_at(Minute(hour * 60)) == :station(@scene) }
+
+  crime_hours.any(hour => journey.place_at(hour) == :station(@scene))
+}
+
+pub type Case { pub readonly setting: Setting, pub readonly journeys: List<Journey> }
+  // `journeys` lists exactly the possible journeys.
+  claim every journey in @journeys { @setting.is_possible(journey) }
+  claim every journey: Journey {
+    if @setting.is_possible(journey) { @journeys.has(journey) }
+  }
+  // There's a believable false itinerary, and a way to commit the crime.
+  claim any journey in @journeys { not @setting.is_guilty(journey) }
+  claim any journey in @journeys { @setting.is_guilty(journey) }
+
+// Returns none if the suspect would have no alibi, or no way to commit the crime.
+pub fn Case.of(take setting: Setting) -> Case? {
+  journeys = setting.railway.timetable.journeys_from(setting.home)
+    .filter(journey => journey.place_at(day_ends) == :station(setting.arrested_at))
+  if journeys.all(journey => setting.is_guilty(journey)) { return none }
+  if not journeys.any(journey => setting.is_guilty(journey)) { return none }
+  Case { setting, journeys }
+}
+
+pub fn Case.guilty_journeys(self) -> List<Journey> {
+  @journeys.filter(journey => @setting.is_guilty(journey))
+}
+
+pub fn Case.innocent_journeys(self) -> List<Journey> {
+  @journeys.filter(journey => not @setting.is_guilty(journey))
+}
+
+// Draws settings until one makes a good game.
+pub fn generate(edit rng: Rng) -> Case {
+  loop {
+    stations = rng.sample(List.filled_by(station_count, at => Station(at)), 3)
+    setting = Setting {
+      railway: railway.generate(edit rng),
+      crime: pick(edit rng, crimes),
+      scene: stations[0],
+      home: stations[1],
+      arrested_at: stations[2],
+    }
+
+    if Case.of(setting) is some(case) and case.is_worth_playing() { return case }
+  }
+}
+
+fn Case.is_worth_playing(self) -> Bool {
+  scene = @setting.scene
+  @guilty_journeys().size >= enough_journeys
+    and @innocent_journeys().size >= enough_journeys
+    and crime_hours.all(hour => @journeys.any(journey => journey.place_at(hour) == :station(scene)))
+}

@@ -1,0 +1,49 @@
+// A case small enough to work out by hand.
+//
+// The suspect goes from Ashby to Calder, and the crime is at Barrow, where a change takes ten
+// minutes.
+//
+//   Train      10     12     14     16    |  Train     11
+//   Ashby   10:40  11:40  12:40           |  Barrow  12:05
+//   Barrow  10:55  11:55  12:55  14:10    |  Ashby   12:20
+//   Calder  11:10  12:10  13:10  14:25    |
+import ./clock { Minute }
+import ./mystery { Case, Setting }
+import ./railway { Railway }
+import ./timetable { Hop, Journey, Station, Timetable, TrainNumber }
+
+pub const ashby: Station = 0
+pub const barrow: Station = 1
+pub const calder: Station = 2
+
+pub fn at(time: Str) -> Minute { clock.parse(time) else panic("a test's time is valid") }
+
+fn hop(train: TrainNumber, from: Station, to: Station, departs: Str) -> Hop {
+  Hop { train, from, to, departs: at(departs), arrives: at(departs) + 15 }
+}
+
+pub fn small_setting(change_at_barrow: Minute = 10) -> Setting {
+  hops = [
+    hop(10, ashby, barrow, "10:40"),
+    hop(10, barrow, calder, "10:55"),
+    hop(12, ashby, barrow, "11:40"),
+    hop(12, barrow, calder, "11:55"),
+    hop(11, barrow, ashby, "12:05"),
+    hop(14, ashby, barrow, "12:40"),
+    hop(14, barrow, calder, "12:55"),
+    hop(16, barrow, calder, "14:10"),
+  ]
+  railway = Railway {
+    names: ["Ashby", "Barrow", "Calder", "Dalby", "Elmsea", "Frome"],
+    map: "A---B---C",
+    lines: [],
+    timetable: Timetable.new([5, change_at_barrow, 5, 5, 5, 5], hops),
+  }
+
+  Setting { railway, crime: "A hat was stolen at", scene: barrow, home: ashby, arrested_at: calder }
+}
+
+pub fn small_case() -> Case { Case.of(small_setting()) else panic("the sample is a case") }
+
+// The train of each hop.
+pub fn trains(journey: Journey) -> List<Int> { journey.hops.map(hop => Int(hop.train)) }
