@@ -8,9 +8,10 @@
 //   Barrow  10:55  11:55  12:55  14:10    |  Ashby   12:20
 //   Calder  11:10  12:10  13:10  14:25    |
 import ./clock { Minute }
+import ./inquiry { Inquiry, Whereabouts }
 import ./mystery { Case, Setting }
 import ./railway { Railway }
-import ./timetable { Hop, Journey, Station, Timetable, TrainNumber }
+import ./timetable { Hop, Journey, Place, Station, Timetable, TrainNumber }
 
 pub const ashby: Station = 0
 pub const barrow: Station = 1
@@ -47,3 +48,12 @@ pub fn small_case() -> Case { Case.of(small_setting()) else panic("the sample is
 
 // The train of each hop.
 pub fn trains(journey: Journey) -> List<Int> { journey.hops.map(hop => Int(hop.train)) }
+
+pub fn seen(time: Str, place: Place) -> Whereabouts { Whereabouts { time: at(time), place } }
+
+// An inquiry into the small case, in which these answers are statements 2, 3 and so on.
+pub fn inquiry_with(answers: [Whereabouts]) -> Inquiry {
+  var record = Inquiry.new(small_case())
+  for answer in answers { record.record_answer(answer) }
+  record
+}

@@ -1,0 +1,138 @@
+// The record that lies open on the table: the case, the suspect's statements and the constable's
+// findings. It's all that the detective knows, and all that the verdict goes by.
+import ./clock { Minute, day_ends, day_starts, half_hour }
+import ./mystery { Case, Setting }
+import ./timetable { Journey, Place }
+
+pub const max_questions = 6
+pub const max_checks = 2
+pub const max_cited = 3
+
+pub data Whereabouts { time: Minute, place: Place }
+
+pub fn Whereabouts.fits(self, journey: Journey) -> Bool { journey.place_at(@time) == @place }
+
+// The denial, which is always statement 1, is "I wasn't at the scene on any of those hours".
+pub type Statement = denial | answer(Whereabouts)
+
+pub fn Statement.fits(self, setting: Setting, journey: Journey) -> Bool {
+  match self {
+    :denial => not setting.is_guilty(journey)
+    :answer(answer) => answer.fits(journey)
+  }
+}
+
+// What the constable verified when sent to check the statement with this number.
+pub data Finding { checked: Int, fact: Whereabouts }
+
+// An alibi that stands comes with a journey that shows why.
+pub type Verdict = broken | stands(Journey)
+
+pub table Refusal   | message: Str {
+  no_questions_left | "There are no questions left."
+  bad_time          | "Ask about an hour or a half hour, from 09:30 to 16:30."
+  already_asked     | "That question has been answered already."
+  no_checks_left    | "There are no checks left."
+  no_such_statement | "There's no statement with that number."
+  denial_checked    | "Nobody at the scene saw who it was. Check one of the answers."
+  already_checked   | "That answer has been checked already."
+  too_many_cited    | "The magistrate will hear three statements at most."
+}
+
+// Statements are numbered from 1, as the players see them.
+pub type Inquiry {
+  pub readonly case: Case,
+  pub readonly statements: List<Statement>,
+  pub readonly findings: List<Finding>,
+}
+  claim 1 <= @statements.size <= 1 + max_questions and @findings.size <= max_checks
+
+pub fn Inquiry.new(take case: Case) -> Inquiry {
+  Inquiry { case, statements: [:denial], findings: [] }
+}
+
+pub fn Inquiry.questions_left(self) -> Int { 1 + max_questions - @statements.size }
+pub fn Inquiry.checks_left(self) -> Int { max_checks - @findings.size }
+
+// The times that can be asked about.
+pub fn question_times() -> List<Minute> {
+  var times = List<Minute>()
+  for time in day_starts + half_hour..day_ends by half_hour { times.push(time) }
+  times
+}
+
+pub fn Inquiry.question_refusal(self, time: Minute) -> Refusal? {
+  if @questions_left() == 0 { return :no_questions_left }
+  if not question_times().has(time) { return :bad_time }
+  if @statements.any(said => said is :answer(answer) and answer.time == time) {
+    return :already_asked
+  }
+
+  none
+}
+
+pub fn Inquiry.record_answer(edit self, answer: Whereabouts) {
+  claim @statements == if fails { old @statements } else { old @statements + [:answer(answer)] }
+
+  if @question_refusal(answer.time) is some(refusal) { fail refusal }
+  @statements.push(:answer(answer))
+}
+
+pub fn Inquiry.statement(self, number: Int) -> Statement {
+  if not (1 <= number <= @statements.size) { fail Refusal.no_such_statement }
+  @statements[number - 1]
+}
+
+// Returns the answer with this number, or fails if the constable can't be sent to check it.
+pub fn Inquiry.answer_to_check(self, number: Int) -> Whereabouts {
+  if @checks_left() == 0 { fail Refusal.no_checks_left }
+  :answer(answer) = @statement(number) else fail Refusal.denial_checked
+  if @findings.any(finding => finding.checked == number) { fail Refusal.already_checked }
+  answer
+}
+
+pub fn Inquiry.record_finding(edit self, finding: Finding) {
+  _ = @answer_to_check(finding.checked)
+  @findings.push(finding)
+}
+
+// Whether the journey fits everything that the constable has verified, and these statements.
+pub fn Inquiry.fits(self, journey: Journey, statements: [Statement]) -> Bool {
+  @findings.all(finding => finding.fact.fits(journey))
+    and statements.all(statement => statement.fits(@case.setting, journey))
+}
+
+pub fn Inquiry.journeys_fitting(self, statements: [Statement]) -> List<Journey> {
+  @case.journeys.filter(journey => @fits(journey, statements))
+}
+
+// Whether a timetabled journey accounts for the verified facts and the statements with these
+// numbers.
+pub spec fn Inquiry.is_explained_by(self, journey: Journey, cited: [Int]) -> Bool {
+  @case.setting.is_possible(journey)
+    and (every finding in @findings { journey.place_at(finding.fact.time) == finding.fact.place })
+    and every at, statement in @statements {
+      if cited.has(at + 1) {
+        match statement {
+          :denial => not @case.setting.is_guilty(journey)
+          :answer(answer) => journey.place_at(answer.time) == answer.place
+        }
+      }
+    }
+}
+
+// Judges an accusation that cites the statements with these numbers.
+pub fn Inquiry.judge(self, cited: [Int]) -> Verdict {
+  claim succeeds == (cited.size <= max_cited and every n in cited { 1 <= n <= @statements.size })
+  claim if succeeds {
+    match result {
+      :broken => every journey: Journey { not @is_explained_by(journey, cited) }
+      :stands(journey) => @is_explained_by(journey, cited)
+    }
+  }
+
+  if cited.size > max_cited { fail Refusal.too_many_cited }
+  statements = cited.map(number => @statement(number))
+  journey = @case.journeys.first_where(journey => @fits(journey, statements)) else return :broken
+  :stands(journey)
+}
