@@ -8,6 +8,7 @@
 //   Barrow  10:55  11:55  12:55  14:10    |  Ashby   12:20
 //   Calder  11:10  12:10  13:10  14:25    |
 import ./clock { Minute }
+import ./duel { Duel }
 import ./inquiry { Inquiry, Whereabouts }
 import ./mystery { Case, Setting }
 import ./railway { Railway }
@@ -56,4 +57,11 @@ pub fn inquiry_with(answers: [Whereabouts]) -> Inquiry {
   var record = Inquiry.new(small_case())
   for answer in answers { record.record_answer(answer) }
   record
+}
+
+// A duel in the small case, in which the suspect really took these trains.
+pub fn duel_after(taken: [Int]) -> Duel {
+  truth = small_case().journeys.first_where(journey => trains(journey) == taken)
+    else panic("the sample has this journey")
+  Duel.new(small_case(), truth)
 }

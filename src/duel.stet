@@ -1,0 +1,52 @@
+// An inquiry together with the secret that it's about. The true journey is private to this module,
+// and gets out only through the constable's findings and the ending.
+import ./clock { half_hour }
+import ./inquiry { Finding, Inquiry, Verdict, Whereabouts }
+import ./mystery { Case }
+import ./timetable { Journey }
+
+pub type Duel { pub readonly inquiry: Inquiry, truth: Journey }
+  // The real journey is one that the trains allow, and it takes in the crime.
+  claim @inquiry.case.setting.is_possible(@truth) and @inquiry.case.setting.is_guilty(@truth)
+  // Every verified fact is true.
+  claim every finding in @inquiry.findings {
+    @truth.place_at(finding.fact.time) == finding.fact.place
+  }
+
+// `cited` is empty if the detective let the suspect go.
+pub data Ending { inquiry: Inquiry, truth: Journey, cited: List<Int>, verdict: Verdict }
+
+pub fn Duel.new(take case: Case, take truth: Journey) -> Duel {
+  require case.journeys.has(truth) and case.setting.is_guilty(truth)
+
+  Duel { inquiry: Inquiry.new(case), truth }
+}
+
+pub fn Duel.record_answer(edit self, answer: Whereabouts) { @inquiry.record_answer(answer) }
+
+// Sends the constable to check an answer. A true one is confirmed. A false one finds no witness,
+// and the constable picks up the real trail half an hour later.
+pub fn Duel.check(edit self, number: Int) -> Finding {
+  answer = @inquiry.answer_to_check(number)
+  time = if answer.fits(@truth) { answer.time } else { answer.time + half_hour }
+  finding = Finding { checked: number, fact: Whereabouts { time, place: @truth.place_at(time) } }
+  @inquiry.record_finding(finding)
+  finding
+}
+
+pub fn Duel.accuse(self, cited: [Int]) -> Ending {
+  // The truth convicts nobody: an alibi is broken only if a cited statement is a lie.
+  claim if succeeds and result.verdict is :broken {
+    any at, statement in @inquiry.statements {
+      cited.has(at + 1) and not statement.fits(@inquiry.case.setting, @truth)
+    }
+  }
+
+  verdict = @inquiry.judge(cited)
+  prove if verdict is :broken { not @inquiry.is_explained_by(@truth, cited) }
+  Ending { inquiry: @inquiry, truth: @truth, cited, verdict }
+}
+
+pub fn Duel.release(self) -> Ending {
+  @accuse([]) catch _ { panic("citing nothing is always allowed") }
+}

@@ -1,0 +1,35 @@
+import ./samples { ashby, barrow, calder, duel_after, seen, trains }
+
+test "checking a true answer confirms it" {
+  var duel = duel_after([12, 14])
+  duel.record_answer(seen("11:00", :station(ashby)))
+  expect duel.check(2) == Finding { checked: 2, fact: seen("11:00", :station(ashby)) }
+  expect duel.accuse([1, 2]).verdict is :stands(_)
+}
+
+test "checking a lie finds the suspect half an hour later, and the trains give it away" {
+  var duel = duel_after([12, 14])
+  duel.record_answer(seen("12:00", :train(12)))
+  expect duel.check(2).fact == seen("12:30", :station(barrow))
+  expect duel.accuse([2]).verdict == :broken
+}
+
+test "a lie survives its check if the trains still connect" {
+  var duel = duel_after([12, 11, 14, 14])
+  duel.record_answer(seen("12:00", :station(ashby)))
+  expect duel.check(2).fact == seen("12:30", :station(ashby))
+  expect duel.accuse([1, 2]).verdict is :stands(story) and trains(story) == [14, 14]
+}
+
+test "a refused check finds nothing out" {
+  var duel = duel_after([12, 14])
+  expect duel.check(1) fails :denial_checked
+  expect duel.inquiry.findings.is_empty()
+}
+
+test "letting the suspect go ends with the alibi standing, even one that could be broken" {
+  var duel = duel_after([12, 14])
+  duel.record_answer(seen("09:30", :station(calder)))
+  ending = duel.release()
+  expect ending.verdict is :stands(_) and trains(ending.truth) == [12, 14]
+}
