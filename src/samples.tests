@@ -59,9 +59,10 @@ pub fn inquiry_with(answers: [Whereabouts]) -> Inquiry {
   record
 }
 
-// A duel in the small case, in which the suspect really took these trains.
-pub fn duel_after(taken: [Int]) -> Duel {
-  truth = small_case().journeys.first_where(journey => trains(journey) == taken)
+// The journey in the small case that takes these trains.
+pub fn journey_by(taken: [Int]) -> Journey {
+  small_case().journeys.first_where(journey => trains(journey) == taken)
     else panic("the sample has this journey")
-  Duel.new(small_case(), truth)
 }
+
+pub fn duel_after(taken: [Int]) -> Duel { Duel.new(small_case(), journey_by(taken)) }

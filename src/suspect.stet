@@ -1,0 +1,63 @@
+// The computer as the suspect.
+import random { Rng }
+import ./duel { Duel }
+import ./inquiry { Inquiry, Whereabouts, question_times }
+import ./clock { Minute }
+import ./mystery { Case, crime_hours }
+import ./railway { pick }
+import ./timetable { Journey }
+
+// Weighing more journeys than this makes for smaller lies, and a harder game.
+const journeys_weighed = 10
+
+// Picks an hour for the crime, and a real journey that takes few lies to cover. For fair play, it
+// prefers one whose cover a single well-chosen check would break.
+pub fn plan_journey(edit rng: Rng, case: Case) -> Journey {
+  guilty = case.guilty_journeys()
+  scene = case.setting.scene
+  hours = crime_hours.filter(hour => guilty.any(trip => trip.place_at(hour) == :station(scene)))
+  hour = pick(edit rng, hours)
+  in_time = guilty.filter(trip => trip.place_at(hour) == :station(scene))
+  fresh = Inquiry.new(case)
+  rng.sample(in_time, journeys_weighed).min_by(truth => {
+    story = cover_story(fresh, truth)
+    (not can_be_caught(case, truth, story), lies(story, truth).size)
+  }) else panic("the hour was picked from these journeys")
+}
+
+// The false itinerary that best keeps to what the suspect has said, then to what's been verified,
+// and then to the truth. It changes when a finding rules it out and another would still do.
+pub fn cover_story(inquiry: Inquiry, truth: Journey) -> Journey {
+  claim inquiry.case.setting.is_possible(result) and not inquiry.case.setting.is_guilty(result)
+
+  setting = inquiry.case.setting
+  inquiry.case.innocent_journeys().min_by(
+    story => (
+      inquiry.statements.count(statement => not statement.fits(setting, story)),
+      inquiry.findings.count(finding => not finding.fact.fits(story)),
+      lies(story, truth).size,
+    )
+  ) else panic("every case has a false itinerary")
+}
+
+pub fn answer(inquiry: Inquiry, truth: Journey, time: Minute) -> Whereabouts {
+  Whereabouts { time, place: cover_story(inquiry, truth).place_at(time) }
+}
+
+// The questions that the story would answer falsely.
+fn lies(story: Journey, truth: Journey) -> List<Minute> {
+  question_times().filter(time => story.place_at(time) != truth.place_at(time))
+}
+
+fn can_be_caught(case: Case, truth: Journey, story: Journey) -> Bool {
+  lies(story, truth).any(time => {
+    var rehearsal = Duel.new(case, truth)
+    {
+      rehearsal.record_answer(Whereabouts { time, place: story.place_at(time) })
+      _ = rehearsal.check(2)
+      rehearsal.accuse([1, 2]).verdict is :broken
+    } catch _ {
+      panic("a new duel has a question and a check to spend")
+    }
+  })
+}
