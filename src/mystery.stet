@@ -47,7 +47,7 @@ pub fn Setting.is_guilty(self, journey: Journey) -> Bool {
   crime_hours.any(hour => journey.place_at(hour) == :station(@scene))
 }
 
-pub type Case { pub readonly setting: Setting, pub readonly journeys: List<Journey> }
+pub type Case { pub readonly setting: Setting, pub readonly journeys: Frozen<List<Journey>> }
   // `journeys` lists exactly the possible journeys.
   claim every journey in @journeys { @setting.is_possible(journey) }
   claim every journey: Journey {
@@ -63,7 +63,7 @@ pub fn Case.of(take setting: Setting) -> Case? {
     .filter(journey => journey.place_at(day_ends) == :station(setting.arrested_at))
   if journeys.all(journey => setting.is_guilty(journey)) { return none }
   if not journeys.any(journey => setting.is_guilty(journey)) { return none }
-  Case { setting, journeys }
+  Case { setting, journeys: Frozen.of(journeys) }
 }
 
 pub fn Case.guilty_journeys(self) -> List<Journey> {
