@@ -28,6 +28,10 @@ pub fn Timetable.new(change_minutes: [Minute; station_count], hops: [Hop]) -> Ti
   Timetable { change_minutes, hops: hops.sorted_by(hop => hop.departs) }
 }
 
+pub fn Timetable.hops_under_way(self, time: Minute) -> List<Hop> {
+  @hops.filter(hop => hop.departs < time < hop.arrives)
+}
+
 // Whether a traveller could really make this journey. It's worded apart from the code below.
 pub spec fn Timetable.allows(self, journey: Journey) -> Bool {
   hops = journey.hops

@@ -1,0 +1,108 @@
+// The wording of the case and the inquiry. Paragraphs are wrapped when they're printed.
+import ./clock { day_ends, day_starts }
+import ./inquiry { Finding, Inquiry, Statement, Whereabouts, max_checks, max_cited, max_questions }
+import ./mystery { Setting, crime_hours }
+import ./railway { Railway }
+
+// As in "a, b or c".
+pub fn listed(items: [Text], conjunction: Str) -> Text {
+  if items.size <= 1 { return items.join("") }
+  "{items[..items.size - 1].join(", ")} {conjunction} {items[items.size - 1]}"
+}
+
+pub fn crime_hours_listed() -> Text { listed(crime_hours.map(clock.format), "or") }
+
+pub fn briefing(setting: Setting) -> Text {
+  railway = setting.railway
+  "{setting.crime} {railway.name(setting.scene)}. The station clock was striking, but nobody "
+    + "counted the strokes: it was {crime_hours_listed()}. The suspect was seen at "
+    + "{railway.name(setting.home)} at {clock.format(day_starts)}, was arrested at "
+    + "{railway.name(setting.arrested_at)} at {clock.format(day_ends)}, and went everywhere by train."
+}
+
+pub fn rules() -> Text {
+  "The suspect did it, and denies it. The detective may ask {max_questions} times where the suspect "
+    + "was, and send a constable to check {max_checks} of the answers. A true answer is confirmed. A "
+    + "false one finds no witness, which proves nothing, but the constable learns where the suspect "
+    + "really was half an hour later.\n\n"
+    + "The detective has one accusation, citing up to {max_cited} statements, and wins if no sequence "
+    + "of trains could connect them with the verified facts. Changing trains takes the minutes "
+    + "shown; staying aboard takes none."
+}
+
+// As in "at Ashby" or "on train 12, between Ashby and Barrow".
+pub fn place(railway: Railway, seen: Whereabouts) -> Text {
+  match seen.place {
+    :station(station) => "at {railway.name(station)}"
+    :train(train) => {
+      hop = railway.timetable.hops_under_way(seen.time).first_where(hop => hop.train == train)
+        else panic("only a train that's running can be named")
+      "on train {train}, between {railway.name(hop.from)} and {railway.name(hop.to)}"
+    }
+  }
+}
+
+pub fn statement(setting: Setting, said: Statement) -> Text {
+  match said {
+    :denial => "\"I wasn't at {setting.railway.name(setting.scene)} on any of those hours.\""
+    :answer(answer) => "\"At {clock.format(answer.time)} I was {place(setting.railway, answer)}.\""
+  }
+}
+
+pub fn numbered_statement(inquiry: Inquiry, number: Int) -> Text {
+  "  {number}. {statement(inquiry.case.setting, inquiry.statements[number - 1])}"
+}
+
+pub fn latest_statement(inquiry: Inquiry) -> Text {
+  numbered_statement(inquiry, inquiry.statements.size)
+}
+
+fn is_confirmation(inquiry: Inquiry, finding: Finding) -> Bool {
+  inquiry.statements[finding.checked - 1] == :answer(finding.fact)
+}
+
+pub fn constables_report(inquiry: Inquiry, finding: Finding) -> Text {
+  witness = if finding.fact.place is :train(_) { "a guard" } else { "a porter" }
+  sighting = "{witness} saw the suspect at {clock.format(finding.fact.time)} "
+    + place(inquiry.case.setting.railway, finding.fact)
+  if is_confirmation(inquiry, finding) {
+    "The constable confirms statement {finding.checked}: {sighting}."
+  } else {
+    "The constable finds no witness for statement {finding.checked}. But {sighting}."
+  }
+}
+
+// The two facts that the case opens with, and the constable's, in order of time.
+pub fn verified_facts(inquiry: Inquiry) -> List<Whereabouts> {
+  setting = inquiry.case.setting
+  var facts = inquiry.findings.map(finding => finding.fact)
+  facts.push(Whereabouts { time: day_starts, place: :station(setting.home) })
+  facts.push(Whereabouts { time: day_ends, place: :station(setting.arrested_at) })
+  facts.sort_by(fact => fact.time)
+  facts.dedup()
+  facts
+}
+
+pub fn fact_lines(inquiry: Inquiry) -> List<Text> {
+  railway = inquiry.case.setting.railway
+  verified_facts(inquiry).map(fact => "  {clock.format(fact.time)} {place(railway, fact)}")
+}
+
+// Everything said and verified so far.
+pub fn notebook(inquiry: Inquiry) -> Text {
+  var rows: List<Text> = [briefing(inquiry.case.setting), "", "Statements"]
+  for number in 1..=inquiry.statements.size {
+    outcome = match inquiry.findings.first_where(finding => finding.checked == number) {
+      some(finding) => if is_confirmation(inquiry, finding) {
+        " (confirmed)"
+      } else {
+        " (no witness)"
+      }
+      none => ""
+    }
+
+    rows.push(numbered_statement(inquiry, number) + outcome)
+  }
+
+  (rows + ["Verified facts"] + fact_lines(inquiry)).join("\n")
+}
