@@ -1,6 +1,10 @@
 import cli
+import io
 import random
+import ./as_detective
 import ./mystery
+import ./narration
+import ./player { Left, Player, say }
 import ./railway_text
 
 type CaseNumber = Int where it >= 1
@@ -12,11 +16,29 @@ data Options {
 
 Options is cli.Cli { case as "--case NUMBER" }
 
+fn play(number: CaseNumber) {
+  var rng = random.new(number)
+  case = mystery.generate(edit rng)
+  timetable = railway_text.timetable_page(case.setting.railway)
+  say("THE TIMETABLE ALIBI: case {number}")
+  say(narration.rules())
+  say(timetable)
+  say(narration.briefing(case.setting))
+
+  var player = Player.new([("timetable", timetable), ("rules", narration.rules())])
+  ending = as_detective.play(edit player, edit rng, case)
+  say(if ending.verdict is :broken { "THE ALIBI IS BROKEN" } else { "THE ALIBI STANDS" })
+}
+
 fn main() -> u8 {
   options = cli.read<Options>("alibi") catch e { return cli.report(e) }
   number = options.case else (1 + Random.below(99_999))
-  var rng = random.new(number)
-  case = mystery.generate(edit rng)
-  Console.print(railway_text.timetable_page(case.setting.railway))
+  play(number) catch e {
+    match e {
+      Left(_) => say("The case is left open. To start it again, run with --case {number}.")
+      io.Error(reason) => return io.report(1, "alibi: {reason}")
+    }
+  }
+
   0
 }

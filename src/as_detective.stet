@@ -1,0 +1,75 @@
+// The game in which the player is the detective.
+import random { Rng }
+import ./clock
+import ./duel { Duel, Ending }
+import ./inquiry { Inquiry, Refusal }
+import ./mystery { Case }
+import ./narration
+import ./player { Player, say }
+import ./suspect
+import ./timetable { Journey }
+
+const help = """
+  Your commands:
+    ask 12:30    ask where the suspect was, on any hour or half hour
+    check 3      send the constable to check statement 3
+    accuse 1 3   cite statements 1 and 3, and end the case
+    release      let the suspect go, and end the case
+    notes, timetable, rules, help, quit
+  """
+
+type NotUnderstood {}
+
+pub fn play(edit player: Player, edit rng: Rng, take case: Case) -> Ending {
+  truth = suspect.plan_journey(edit rng, case)
+  var duel = Duel.new(case, truth)
+  say(
+    "The suspect is brought in, and makes a statement.\n{narration.latest_statement(duel.inquiry)}"
+  )
+  say(help)
+  loop {
+    words = player.reply(prompt(duel.inquiry))
+    outcome = obey(edit duel, truth, words) catch e {
+      match e {
+        Refusal(refusal) => say(refusal.message)
+        NotUnderstood(_) => say(help)
+      }
+
+      continue
+    }
+
+    if outcome is some(ending) { return ending }
+  }
+}
+
+fn prompt(inquiry: Inquiry) -> Text {
+  if inquiry.questions_left() == 0 and inquiry.checks_left() == 0 {
+    return "Do you accuse, Inspector, or release?"
+  }
+
+  "You have {inquiry.questions_left().with_noun("question", "questions")} and "
+    + "{inquiry.checks_left().with_noun("check", "checks")} left. What next, Inspector?"
+}
+
+// Returns the ending, if the command closes the case.
+fn obey(edit duel: Duel, truth: Journey, words: [Text]) -> Ending? {
+  match words {
+    ["ask", word] => {
+      time = clock.parse(word) else fail Refusal.bad_time
+      duel.record_answer(suspect.answer(duel.inquiry, truth, time))
+      say(narration.latest_statement(duel.inquiry))
+    }
+    ["check", word] => {
+      finding = duel.check(statement_number(word))
+      say(narration.constables_report(duel.inquiry, finding))
+    }
+    ["accuse", _, ..] => return duel.accuse(Set.of(words[1..].map(statement_number)).keys())
+    ["release"] => return duel.release()
+    ["notes"] => say(narration.notebook(duel.inquiry))
+    else => fail NotUnderstood {}
+  }
+
+  none
+}
+
+fn statement_number(word: Str) -> Int { word.to_int() else fail Refusal.no_such_statement }

@@ -1,0 +1,44 @@
+// The person at the terminal. Everything is read and printed in whole lines.
+import io
+import unicode/wrapping
+
+const page_width = 79
+
+// The player typed "quit", or the input ended.
+pub type Left {}
+
+// `pages` holds what can be called up at any prompt, such as the timetable, by its command.
+pub unique type Player { input: io.Reader, pages: Map<Text, Text> }
+
+pub fn Player.new(pages: [(Text, Text)]) -> Player {
+  Player { input: io.stdin(), pages: Map.of_pairs(pages) }
+}
+
+// Prints the prompt, and returns the words of the reply in lower case. There's at least one.
+pub fn Player.reply(edit self, prompt: Str) -> List<Text> {
+  loop {
+    say(prompt)
+    line = @input.read_line() else fail Left {}
+    words = line.utf8_lossy().lower_ascii().replace(",", " ").words().map(word => Text(word))
+    if words == ["quit"] { fail Left {} }
+    if words is [word] and @pages.get(word) is some(page) {
+      say(page)
+    } else if not words.is_empty() {
+      return words
+    }
+  }
+}
+
+// Prints a paragraph, after a blank line. Lines that fit keep their spacing, so tables survive.
+pub fn say(text: Str) {
+  Console.print("")
+  for line in text.lines() {
+    if line.size <= page_width {
+      Console.print(line)
+    } else {
+      for row in wrapping.at_spaces(line, F64(page_width), word => F64(word.size)) {
+        Console.print(row)
+      }
+    }
+  }
+}
