@@ -2,6 +2,7 @@ import cli
 import io
 import random
 import ./as_detective
+import ./ending_text
 import ./mystery
 import ./narration
 import ./player { Left, Player, say }
@@ -27,7 +28,7 @@ fn play(number: CaseNumber) {
 
   var player = Player.new([("timetable", timetable), ("rules", narration.rules())])
   ending = as_detective.play(edit player, edit rng, case)
-  say(if ending.verdict is :broken { "THE ALIBI IS BROKEN" } else { "THE ALIBI STANDS" })
+  say(ending_text.page(ending))
 }
 
 fn main() -> u8 {

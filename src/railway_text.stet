@@ -1,7 +1,7 @@
-// How the railway is printed.
+// How the railway and its journeys are printed.
 import ./clock { Minute }
 import ./railway { Railway, Service }
-import ./timetable { Station, TrainNumber, station_count }
+import ./timetable { Journey, Station, TrainNumber, station_count }
 
 // The map, the trains, and the time that a change takes at each station.
 pub fn timetable_page(railway: Railway) -> Text {
@@ -47,4 +47,17 @@ fn call_time(railway: Railway, train: TrainNumber, station: Station) -> Minute {
   }
 
   panic("a train calls at every station on its line")
+}
+
+// A line for each train that the journey takes, however many stations it passes through.
+pub fn itinerary(railway: Railway, journey: Journey) -> Text {
+  if journey.hops.is_empty() { return "  stayed at {railway.name(journey.start)}" }
+  journey.hops
+    .chunks_by(hop => hop.train)
+    .map(ride => {
+      (first, last) = (ride[0], ride[ride.size - 1])
+      "  train {first.train}  {clock.format(first.departs)} {railway.name(first.from).pad_end(8)}"
+        + " -> {clock.format(last.arrives)} {railway.name(last.to)}"
+    })
+    .join("\n")
 }
