@@ -2,6 +2,7 @@ import cli
 import io
 import random
 import ./as_detective
+import ./as_suspect
 import ./ending_text
 import ./mystery
 import ./narration
@@ -9,15 +10,24 @@ import ./player { Left, Player, say }
 import ./railway_text
 
 type CaseNumber = Int where it >= 1
+type Role = suspect | detective
 
 // The Timetable Alibi: a duel of questions between a suspect and a detective.
 data Options {
   case: CaseNumber?,  // play this case, and not a random one
+  role: Role?,        // take this part, without being asked
 }
 
-Options is cli.Cli { case as "--case NUMBER" }
+Options is cli.Cli { case as "--case NUMBER", role as "--as" }
 
-fn play(number: CaseNumber) {
+fn choose_role(edit player: Player) -> Role {
+  loop {
+    [word] = player.reply("Will you play the suspect or the detective?") else continue
+    if Role.all.first_where(role => role.name.starts_with(word)) is some(role) { return role }
+  }
+}
+
+fn play(number: CaseNumber, role: Role?) {
   var rng = random.new(number)
   case = mystery.generate(edit rng)
   timetable = railway_text.timetable_page(case.setting.railway)
@@ -27,14 +37,18 @@ fn play(number: CaseNumber) {
   say(narration.briefing(case.setting))
 
   var player = Player.new([("timetable", timetable), ("rules", narration.rules())])
-  ending = as_detective.play(edit player, edit rng, case)
+  ending = match role else choose_role(edit player) {
+    :suspect => as_suspect.play(edit player, edit rng, case)
+    :detective => as_detective.play(edit player, edit rng, case)
+  }
+
   say(ending_text.page(ending))
 }
 
 fn main() -> u8 {
   options = cli.read<Options>("alibi") catch e { return cli.report(e) }
   number = options.case else (1 + Random.below(99_999))
-  play(number) catch e {
+  play(number, options.role) catch e {
     match e {
       Left(_) => say("The case is left open. To start it again, run with --case {number}.")
       io.Error(reason) => return io.report(1, "alibi: {reason}")

@@ -14,7 +14,7 @@ fn transcript(arguments: Str, typed: Str) -> Text {
   outcome.stdout.words().list().join(" ")
 }
 
-fn as_detective(typed: Str) -> Text { transcript("--case 2", typed) }
+fn as_detective(typed: Str) -> Text { transcript("--case 2 --as detective", typed) }
 
 test "a case's number decides its timetable" with scenarios {
   with_game(() => {
@@ -70,5 +70,88 @@ test "a refused command costs the detective nothing" with scenarios {
 test "quitting, or the end of the input, leaves the case open" with scenarios {
   with_game(() => {
     expect as_detective(each("quit; release", "ask 12", "")).ends_with("run with --case 2.")
+  })
+}
+
+test "the player is asked which part to take" with scenarios {
+  with_game(() => {
+    expect transcript("--case 2", "butler; Detective; release").contains("THE ALIBI STANDS")
+    expect transcript("--case 2", "s").contains("First, your secret journey.")
+  })
+}
+
+fn as_suspect(typed: Str) -> Text { transcript("--case 2 --as suspect", typed) }
+
+// To Amberly for 11:00, back to Embley, and on to Cromley at 13:19.
+const morning_crime = "11 a; 12 e; 15 c; done"
+
+test "the suspect loses by giving answers that no train connects" with scenarios {
+  with_game(() => {
+    played = as_suspect("{morning_crime}; e; e; e; c; c")
+    expect played.contains(`3. "At 12:30 I was at Embley." 6. "At 13:00 I was at Cromley."`)
+    expect played.contains("THE ALIBI IS BROKEN")
+  })
+}
+
+test "a refused ride or answer is explained, and asked for again" with scenarios {
+  with_game(() => {
+    (typed, reply) = each(
+      ("20 a", "That train doesn't run from here to there."),
+      ("11 a; 21 c", "That train left at 09:43."),
+      ("11 a; 23 b", "It leaves at 10:49, and a change here takes 8 minutes."),
+      ("19 c", "After that, you couldn't be at Amberly"),
+      ("11 a; done", "Not yet."),
+      ("11 a; undo; notes", "stayed at Embley"),
+      ("hop", "Your commands:"),
+      ("{morning_crime}; 10", "Train 10 wasn't running at 15:00."),
+      ("{morning_crime}; hint", "That would put you at Cromley."),
+    )
+    played = as_suspect(typed)
+    expect played.contains(reply) and not played.contains(`2. "At`)
+  })
+}
+
+// What the Inspector asked, and which statements the constable was sent to check.
+fn moves(played: Str) -> List<Text> {
+  played.split('"')
+    .filter(said => said.starts_with("Where") or said.starts_with("Constable"))
+    .map(said => Text(said))
+}
+
+test "until the constable reports, the detective's moves don't depend on the real journey"
+    with scenarios {
+  with_game(() => {
+    answers = "c; e; c; e; e"
+    early = moves(as_suspect("{morning_crime}; {answers}"))
+    late = moves(as_suspect("15 a; 16 c; done; {answers}"))
+    expect early[5].starts_with("Constable") and early[..6] == late[..6]
+  })
+}
+
+table Typed | line: Str {
+  suspect   | "suspect"
+  detective | "detective"
+  auto      | "auto"
+  undo      | "undo"
+  done      | "done"
+  ride      | "11 a"
+  embley    | "e"
+  amberly   | "a"
+  train     | "12"
+  hint      | "hint"
+  notes     | "notes"
+  ask_early | "ask 10:30"
+  ask_late  | "ask 16:30"
+  check     | "check 2"
+  accuse    | "accuse 2 1"
+}
+
+test "any commands, in any order, lead to an ending or an open case" (
+  lines: List<Typed>,
+  noise: Text,
+) with scenarios {
+  with_game(() => {
+    played = transcript("--case 2", (lines.map(typed => Text(typed.line)) + [noise]).join("; "))
+    expect played.ends_with("run with --case 2.") != played.contains("WHAT REALLY HAPPENED")
   })
 }

@@ -1,10 +1,11 @@
 // The player's real journey while it's being made, a train at a time. It refuses any ride that
 // would put the crime or the arrest out of reach, so the player can't get stranded.
 import random { Rng }
+import ./clock { Minute, day_starts }
 import ./mystery { Case }
 import ./timetable { Hop, Journey, Station, TrainNumber }
 
-pub type RideRefusal = no_such_ride | missed(Hop) | dead_end
+pub type RideRefusal = no_such_ride | gone(Hop) | too_tight(Hop) | dead_end
 
 // `guilty` lists the journeys that the outing could turn out to be.
 pub type Outing { pub readonly so_far: Journey, case: Case, guilty: List<Journey> }
@@ -14,6 +15,7 @@ pub fn Outing.new(case: Case) -> Outing {
 }
 
 pub fn Outing.station(self) -> Station { @so_far.hops.last()?.to else @so_far.start }
+pub fn Outing.time(self) -> Minute { @so_far.hops.last()?.arrives else day_starts }
 
 // Whether the suspect could stay here for the rest of the day, with the crime done.
 pub fn Outing.is_complete(self) -> Bool { @guilty.has(@so_far) }
@@ -35,7 +37,8 @@ pub fn Outing.ride(edit self, train: TrainNumber, destination: Station) {
   first = run.find_where(hop => hop.from == @station()) else fail RideRefusal.no_such_ride
   last = run.find_where(hop => hop.to == destination) else fail RideRefusal.no_such_ride
   if last < first { fail RideRefusal.no_such_ride }
-  if not timetable.can_catch(@so_far, run[first]) { fail RideRefusal.missed(run[first]) }
+  if run[first].departs < @time() { fail RideRefusal.gone(run[first]) }
+  if not timetable.can_catch(@so_far, run[first]) { fail RideRefusal.too_tight(run[first]) }
 
   hops = @so_far.hops + run[first..last + 1]
   if @completions(hops).is_empty() { fail RideRefusal.dead_end }

@@ -19,8 +19,8 @@ test "a ride has to go from here to a later stop" {
 test "a train that has gone, or leaves too soon to change, can't be caught" {
   var outing = Outing.new(Case.of(small_setting(change_at_barrow: 11)) else panic("it's a case"))
   outing.ride(12, barrow)
-  expect outing.ride(10, calder) fails :missed(_)
-  expect outing.ride(11, ashby) fails :missed(_)
+  expect outing.ride(10, calder) fails :gone(_)
+  expect outing.ride(11, ashby) fails :too_tight(_)
 }
 
 test "a ride that misses the crime is refused" {

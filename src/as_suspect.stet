@@ -1,0 +1,163 @@
+// The game in which the player is the suspect: first the secret journey, and then the questions.
+import random { Rng }
+import ./clock { Minute, day_ends }
+import ./detective
+import ./duel { Duel, Ending }
+import ./inquiry { Inquiry, Whereabouts }
+import ./mystery { Case, Setting }
+import ./narration
+import ./outing { Outing, RideRefusal }
+import ./player { Player, say }
+import ./railway_text { itinerary }
+import ./suspect
+import ./timetable { Journey }
+import ./wording
+
+const journey_help = """
+  Your commands:
+    12 B    take train 12, and get off at the station that begins with B
+    undo    take back the last train
+    auto    have the rest of the journey made for you
+    done    stay where you are until you're arrested
+    notes, timetable, rules, help, quit
+  """
+
+const answer_help = """
+  Your answers:
+    B       "I was at the station that begins with B"
+    12      "I was on train 12"
+    hint    see a false itinerary that you could keep to
+    notes, timetable, rules, help, quit
+  """
+
+pub fn play(edit player: Player, edit rng: Rng, take case: Case) -> Ending {
+  truth = make_journey(edit player, edit rng, case)
+  say(real_journey(case.setting, truth))
+  var duel = Duel.new(case, truth)
+  say("The Inspector takes down your statement.\n{narration.latest_statement(duel.inquiry)}")
+  say(answer_help)
+  face_the_detective(edit player, edit duel, truth) catch inquiry.Refusal(refusal) {
+    panic("the detective broke a rule: {refusal.message}")
+  }
+}
+
+fn errand(setting: Setting) -> Text {
+  "be at {setting.railway.name(setting.scene)} at {narration.crime_hours_listed()}, and at "
+    + "{setting.railway.name(setting.arrested_at)} by {clock.format(day_ends)}"
+}
+
+fn real_journey(setting: Setting, journey: Journey) -> Text {
+  "Your real journey, which the Inspector can't see:\n{itinerary(setting.railway, journey)}"
+}
+
+fn make_journey(edit player: Player, edit rng: Rng, case: Case) -> Journey {
+  setting = case.setting
+  say("First, your secret journey. You have to {errand(setting)}.")
+  say(journey_help)
+  var outing = Outing.new(case)
+  loop {
+    words = player.reply(journey_prompt(setting, outing))
+    match words {
+      ["done"] if outing.is_complete() => return outing.so_far
+      ["done"] => say("Not yet. You have to {errand(setting)}.")
+      ["auto"] => outing.complete(edit rng)
+      ["undo"] => outing.undo()
+      ["notes"] => say("{narration.briefing(setting)}\n\n{real_journey(setting, outing.so_far)}")
+      else => match wording.ride(setting.railway, words) {
+        some((train, destination)) => outing.ride(train, destination) catch refusal {
+          say(ride_refused(setting, refusal))
+        }
+        none => say(journey_help)
+      }
+    }
+
+    if outing.is_complete() and (words == ["auto"] or outing.departures().is_empty()) {
+      return outing.so_far
+    }
+  }
+}
+
+fn journey_prompt(setting: Setting, outing: Outing) -> Text {
+  railway = setting.railway
+  var rows: List<Text> = [
+    "It's {clock.format(outing.time())}, and you're at {railway.name(outing.station())}.",
+  ]
+  departures = outing.departures()
+  for hop in departures.first_items(5) {
+    stops = railway.timetable.hops
+      .filter(later => later.train == hop.train and later.departs >= hop.departs)
+      .map(later => "{railway.name(later.to)} {clock.format(later.arrives)}")
+    rows.push("  train {hop.train} leaves at {clock.format(hop.departs)} for {stops.join(", ")}")
+  }
+
+  if departures.size > 5 { rows.push("  and there are later trains in the timetable") }
+  rows.push(
+    if outing.is_complete() { "Another train, or done?" } else { "Which train, and where to?" }
+  )
+  rows.join("\n")
+}
+
+fn ride_refused(setting: Setting, refusal: RideRefusal) -> Text {
+  match refusal {
+    :no_such_ride => "That train doesn't run from here to there."
+    :gone(hop) => "That train left at {clock.format(hop.departs)}."
+    :too_tight(hop) =>
+      "You can't catch it. It leaves at {clock.format(hop.departs)}, and a change here "
+        + "takes {setting.railway.timetable.change_minutes[hop.from]} minutes."
+    :dead_end => "After that, you couldn't {errand(setting)}."
+  }
+}
+
+fn face_the_detective(edit player: Player, edit duel: Duel, truth: Journey) -> Ending {
+  loop {
+    match detective.next_move(duel.inquiry) {
+      :ask(time) => {
+        duel.record_answer(hear_answer(edit player, duel.inquiry, truth, time))
+        say(narration.latest_statement(duel.inquiry))
+      }
+      :check(number) => {
+        finding = duel.check(number)
+        say(
+          "\"Constable, look into statement {number}.\"\n"
+            + narration.constables_report(duel.inquiry, finding)
+        )
+      }
+      :accuse(cited) => {
+        say("The Inspector closes the timetable. \"It won't do, you know.\"")
+        return duel.accuse(cited)
+      }
+      :release => {
+        say("The Inspector leafs through the timetable once more, and sighs. \"You may go.\"")
+        return duel.release()
+      }
+    }
+  }
+}
+
+fn hear_answer(edit player: Player, inquiry: Inquiry, truth: Journey, time: Minute) -> Whereabouts {
+  setting = inquiry.case.setting
+  running = setting.railway.timetable.hops_under_way(time).map(hop => hop.train).sorted()
+  really = narration.place(setting.railway, Whereabouts { time, place: truth.place_at(time) })
+  loop {
+    words =
+      player.reply("\"Where were you at {clock.format(time)}?\"\n(Really, you were {really}.)")
+    match words {
+      ["hint"] => say(hint(inquiry, truth, time))
+      ["notes"] => say("{narration.notebook(inquiry)}\n\n{real_journey(setting, truth)}")
+      else => match wording.place(setting.railway, words) {
+        some(:train(train)) if not running.has(train) => {
+          say("Train {train} wasn't running at {clock.format(time)}. Try another answer.")
+        }
+        some(place) => return Whereabouts { time, place }
+        none => say(answer_help)
+      }
+    }
+  }
+}
+
+fn hint(inquiry: Inquiry, truth: Journey, time: Minute) -> Text {
+  railway = inquiry.case.setting.railway
+  "You could say that you made this journey:\n"
+    + "{itinerary(railway, suspect.cover_story(inquiry, truth))}\n"
+    + "That would put you {narration.place(railway, suspect.answer(inquiry, truth, time))}."
+}
