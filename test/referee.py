@@ -1,0 +1,178 @@
+#!/usr/bin/env python3
+"""Plays the built program, $PROGRAM, through pipes, and referees each game from what was printed.
+
+It shares nothing with the program: it reads the printed timetable, and walks the day a minute at a
+time. To referee more cases, pass their number.
+"""
+import os
+import random
+import re
+import subprocess
+import sys
+from collections import Counter, defaultdict
+
+START, END = 9 * 60, 17 * 60
+CRIME_HOURS = [hour * 60 for hour in range(11, 16)]
+QUESTION_TIMES = range(START + 30, END, 30)
+PROMPTS = ("Inspector?", "or release?", "where to?", "(Really, ")
+TIME = r"(\d\d:\d\d)"
+PLACE = r"(?:at|on train) (\w+)"  # A place is a station's name or a train's number.
+
+
+def minutes(text):
+    return int(text[:2]) * 60 + int(text[3:])
+
+
+class Game:
+    def __init__(self, number, role):
+        command = [os.environ["PROGRAM"], "--case", str(number), "--as", role]
+        self.process = subprocess.Popen(command, stdin=subprocess.PIPE, stdout=subprocess.PIPE, text=True)
+        self.text = ""
+        self.read()
+        self.change = {name: int(n) for name, n in re.findall(r"(\w+) +(\d+) minutes to change", self.text)}
+        self.calls = defaultdict(list)
+        for line in self.text.splitlines():
+            if line.startswith("Train  "):
+                trains = [half.split()[1:] for half in line.split(" | ")]
+            elif re.match(r"\w+ +\d\d:\d\d .* \| ", line):
+                for numbers, half in zip(trains, line.split(" | ")):
+                    station, *times = half.split()
+                    for train, time in zip(numbers, times):
+                        self.calls[train].append((minutes(time), station))
+        [self.scene] = self.find(r"(\w+)\. The station clock")
+        [(self.home, self.arrested_at)] = self.find(r"seen at (\w+) at 09:00, was arrested at (\w+)")
+
+    def read(self):
+        """Reads to the next prompt, or the end. Returns what was read."""
+        before = len(self.text)
+        for line in self.process.stdout:
+            self.text += line
+            if any(prompt in line for prompt in PROMPTS):
+                break
+        return self.text[before:]
+
+    def send(self, line):
+        print(line, file=self.process.stdin, flush=True)
+        return self.read()
+
+    def find(self, pattern):
+        return re.findall(pattern, " ".join(self.text.split()))
+
+    def answers(self):
+        found = self.find(rf'(\d)\. "At {TIME} I was {PLACE}')
+        return {int(number): (minutes(time), place) for number, time, place in found}
+
+    def facts(self):
+        found = self.find(rf"saw the suspect at {TIME} {PLACE}")
+        return [(minutes(time), place) for time, place in found] + [(END, self.arrested_at)]
+
+    def count_journeys(self, cited, also=()):
+        """Counts the journeys that fit the facts and these statements."""
+        answers = self.answers()
+        clues = self.facts() + [answers[number] for number in cited if number != 1] + list(also)
+        assert all(time % 30 == 0 for time, _ in clues)
+        calling = defaultdict(list)
+        for train, calls in self.calls.items():
+            for stop, (time, station) in enumerate(calls):
+                calling[time].append((train, station, stop == len(calls) - 1))
+        # A state is a place, and the first minute at which a train can be boarded there.
+        states = Counter({(self.home, START): 1})
+        for now in range(START, END + 1):
+            for train, station, is_last_stop in calling[now]:
+                aboard = states.pop((train, 0), 0)
+                if not is_last_stop:
+                    ready = sum(n for (place, at), n in states.items() if place == station and at <= now)
+                    states[train, 0] = aboard + ready
+                states[station, now + self.change[station]] += aboard
+            if now % 30 != 0:
+                continue  # Every clue is on the hour or the half hour.
+            for place, at in list(states):
+                denied = 1 in cited and now in CRIME_HOURS and place == self.scene
+                if denied or any(time == now and seen != place for time, seen in clues):
+                    del states[place, at]
+        return sum(states.values())
+
+    def itinerary(self, heading):
+        """Checks the rides under a heading against the timetable, and returns where they put you."""
+        section = self.text.split(heading)[1].split("\n\n")[0]
+        places, station, ready = {}, self.home, START
+        for train, departs, origin, arrives, to in re.findall(rf"train (\d+) +{TIME} (\w+) +-> {TIME} (\w+)", section):
+            departs, arrives = minutes(departs), minutes(arrives)
+            assert origin == station and ready <= departs < arrives
+            assert (departs, origin) in self.calls[train] and (arrives, to) in self.calls[train]
+            places.update({time: train if time < arrives else to for time in range(departs + 1, END + 1)})
+            station, ready = to, arrives + self.change[to]
+        assert station == self.arrested_at
+        return lambda time: places.get(time, self.home)
+
+    def finish(self, cited):
+        """Checks the ending, and returns whether the alibi was broken."""
+        assert self.process.wait() == 0
+        is_broken = "THE ALIBI IS BROKEN" in self.text
+        assert is_broken != ("THE ALIBI STANDS" in self.text)
+        assert is_broken == (self.count_journeys(cited) == 0)
+        truth, story = self.itinerary("WHAT REALLY HAPPENED"), self.itinerary("THE SUSPECT'S STORY")
+        assert self.scene in map(truth, CRIME_HOURS) and self.scene not in map(story, CRIME_HOURS)
+        assert all(truth(time) == place for time, place in self.facts())
+        if "No journey fits all" not in self.text:
+            assert all(story(time) == place for time, place in self.answers().values())
+        assert len(self.answers()) <= 6 and len(self.find("The constable (?:confirms|finds)")) <= 2
+        return is_broken
+
+
+def play_detective(game, rng):
+    assert game.count_journeys([1]) > 0
+    for time in rng.sample(QUESTION_TIMES[2:-2], 6):
+        game.send(f"ask {time // 60}:{time % 60:02}")
+    checked = rng.sample(range(2, 8), 2)
+    for number in checked:
+        game.send(f"check {number}")
+    cited = checked + [rng.randint(1, 7)]
+    game.send("accuse " + " ".join(map(str, cited)))
+    return game.finish(cited)
+
+
+def play_suspect(game, rng):
+    places = list(game.change) + list(game.calls)
+    reply = game.send("auto")
+    while asked := re.search(f"Where were you at {TIME}", reply):
+        answers = game.answers()
+        story = [1, *answers]
+        left = {
+            time: {place: game.count_journeys(story, [(time, place)]) for place in places
+                   if place in game.change or game.calls[place][0][0] < time < game.calls[place][-1][0]}
+            for time in QUESTION_TIMES if time not in dict(answers.values())
+        }
+        options = left[minutes(asked[1])]
+        assert max(options.values()) == min(max(counts.values()) for counts in left.values())
+        believable = [place for place in options if options[place] > 0]
+        if believable and rng.random() < 0.9:
+            hint = " ".join(game.send("hint").split())
+            answer = re.search(f"put you {PLACE}", hint)[1]
+            assert answer in believable
+        else:
+            answer = rng.choice(list(options))
+        reply = game.send(answer)
+    evidence = game.text.partition("THE ALIBI IS BROKEN")[2].partition("together with")[0]
+    cited = [int(number) for number in re.findall(r'(\d)\. "', evidence)]
+    assert len(cited) <= 3 and ("It won't do" in game.text) == bool(cited)
+    return game.finish(cited)
+
+
+def main():
+    cases = int(sys.argv[1]) if len(sys.argv) > 1 else 12
+    for role, play in [("detective", play_detective), ("suspect", play_suspect)]:
+        broken = 0
+        for number in range(1, cases + 1):
+            game = Game(number, role)
+            try:
+                broken += play(game, random.Random(number))
+            except Exception:
+                game.process.kill()
+                print(game.text)
+                raise
+        print(f"as the {role}: {broken} of {cases} alibis were broken")
+        assert 0 < broken < cases, "both verdicts should have been refereed"
+
+
+main()
