@@ -16,6 +16,8 @@ const mid_crime_hours = 13 * 60
 const odds_against_a_lie = 8
 
 pub fn next_move(inquiry: Inquiry) -> Move uses nothing {
+  claim if result is :ask(time) { best_question(inquiry) == time }
+
   if breaking_citation(inquiry) is some(cited) { return :accuse(cited) }
   is_time_to_check = inquiry.questions_left() <= questions_held_back and inquiry.findings.is_empty()
   if not is_time_to_check and best_question(inquiry) is some(time) { return :ask(time) }

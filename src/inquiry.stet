@@ -103,6 +103,10 @@ pub fn Inquiry.fits(self, journey: Journey, statements: [Statement]) -> Bool {
 }
 
 pub fn Inquiry.journeys_fitting(self, statements: [Statement]) -> List<Journey> {
+  claim every journey: Journey {
+    result.has(journey) == (@case.setting.is_possible(journey) and @fits(journey, statements))
+  }
+
   @case.journeys.filter(journey => @fits(journey, statements))
 }
 
