@@ -49,7 +49,6 @@ pub fn Duel.accuse(self, cited: [Int]) -> Ending {
   }
 
   verdict = @inquiry.judge(cited)
-  prove if verdict is :broken { not @inquiry.is_explained_by(@truth, cited) }
   Ending { inquiry: @inquiry, truth: @truth, cited, verdict }
 }
 

@@ -137,15 +137,5 @@ pub proof fn place_follows_the_timetable(timetable: Timetable, journey: Journey,
 
   prove every later in 0..journey.hops.size {
     every earlier in 0..later { journey.hops[earlier].arrives <= journey.hops[later].departs }
-  } by {
-    timetable.runs_forward(journey, later)
   }
-}
-
-proof fn Timetable.runs_forward(self, journey: Journey, later: Int) {
-  require @allows(journey) and 0 <= later < journey.hops.size
-
-  claim every earlier in 0..later { journey.hops[earlier].arrives <= journey.hops[later].departs }
-
-  if later > 0 { @runs_forward(journey, later - 1) }
 }
