@@ -23,3 +23,26 @@
 5. The suspect's real journey is one that the timetable allows, and it takes in the crime.
 6. The detective gets no more questions, checks or citations than the briefing says.
 7. The computer asks the question whose worst answer leaves the fewest possible journeys.
+
+## Other rules that a player would notice
+
+- The day runs from 09:00 to 17:00. Where the suspect was at those two times is verified from the
+  start. Questions are about the hours and half hours in between, once each.
+- No train calls on the hour or the half hour, so an answer is clearly a station or a train.
+- A change that has exactly the station's minutes is made. The day's first train needs no change.
+- Being at the scene between the hours, or passing through it, isn't the crime. If the real journey is
+  there on several of the hours, the ending names the first.
+- The crime could have been on any of the five hours, and a case has at least 40 guilty journeys and
+  40 innocent ones.
+- The denial can't be checked, and counts against the suspect only if it's cited.
+- A command that's refused costs nothing. A statement that's cited twice counts once.
+- The suspect can't take a ride that puts the crime or the arrest out of reach, or claim a train that
+  wasn't running at the time. Any other impossible answer is taken down.
+- The computer suspect never contradicts its own answers, and changes the rest of its story to fit a
+  finding when it can. It prefers a journey on which one well-chosen check would catch it.
+- The computer detective asks five questions, checks, asks the sixth and checks again. It accuses as
+  soon as it can win, and never otherwise. Its "possible journeys" are those that fit every statement
+  and fact, and between equal questions it takes the one nearest 13:00.
+- If no journey fits all of the suspect's statements, the ending shows the innocent one that fits the
+  most, and names those left out.
+- `quit`, or the end of the input, leaves the case open without showing the ending, and exits with 0.
