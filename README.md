@@ -19,9 +19,9 @@ Checking a true answer confirms it. Checking a false one finds no witness, which
 it does turn up where the suspect really was half an hour later. Whether the two can be connected is
 a matter for the timetable.
 
-**As the detective,** type `ask 10:30`, `check 2`, and then `accuse 2` or `release`. (The first three
-win case 2.) Look for the stretch of the story in which the suspect could have slipped off to the
-scene and back.
+**As the detective,** type `ask 10:30`, `check 2`, and then `accuse 2` or `release`. Look for the
+stretch of the story in which the suspect could have slipped off to the scene and back. In case 2,
+that question and that check give you enough to accuse:
 
     2. "At 10:30 I was at Embley."
 
