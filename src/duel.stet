@@ -1,7 +1,7 @@
 // An inquiry together with the secret that it's about. The true journey is private to this module,
 // and gets out only through the constable's findings and the ending.
 import ./clock { half_hour }
-import ./inquiry { Finding, Inquiry, Verdict, Whereabouts, max_cited }
+import ./inquiry { Finding, Inquiry, Verdict, Whereabouts }
 import ./mystery { Case }
 import ./timetable { Journey }
 
@@ -35,8 +35,7 @@ pub fn Duel.check(edit self, number: Int) -> Finding {
 }
 
 pub fn Duel.accuse(self, cited: [Int]) -> Ending {
-  claim succeeds
-    == (cited.size <= max_cited and every n in cited { 1 <= n <= @inquiry.statements.size })
+  claim succeeds == @inquiry.may_cite(cited)
   claim if succeeds {
     result.verdict == @inquiry.judge(cited) and result.truth == @truth
   }

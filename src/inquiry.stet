@@ -46,8 +46,15 @@ pub type Inquiry {
   pub readonly findings: List<Finding>,
 }
   claim 1 <= @statements.size <= 1 + max_questions and @findings.size <= max_checks
+  // The denial comes first, and only there.
+  claim every at, statement in @statements { (statement is :denial) == (at == 0) }
+
+// The claims go by these limits, so they have to be the ones that the player is promised.
+claim max_questions == 6 and max_checks == 2 and max_cited == 3
 
 pub fn Inquiry.new(take case: Case) -> Inquiry {
+  claim identical(result.case, case) and result.statements == [:denial] and result.findings == []
+
   Inquiry { case, statements: [:denial], findings: [] }
 }
 
@@ -56,12 +63,38 @@ pub fn Inquiry.checks_left(self) -> Int { max_checks - @findings.size }
 
 // The times that can be asked about.
 pub fn question_times() -> List<Minute> {
+  claim every time: Minute {
+    result.has(time) == (9 * 60 < time < 17 * 60 and time % 30 == 0)
+  }
+
   var times = List<Minute>()
   for time in day_starts + half_hour..day_ends by half_hour { times.push(time) }
   times
 }
 
+// Whether a question is left, and this is an hour or a half hour that hasn't been asked about.
+pub spec fn Inquiry.may_ask(self, time: Minute) -> Bool {
+  @statements.size - 1 < max_questions
+    and 9 * 60 < time < 17 * 60
+    and time % 30 == 0
+    and every said in @statements { not (said is :answer(answer) and answer.time == time) }
+}
+
+// Whether a check is left, and this is the number of an answer that hasn't been checked.
+pub spec fn Inquiry.may_check(self, number: Int) -> Bool {
+  @findings.size < max_checks
+    and 2 <= number <= @statements.size
+    and every finding in @findings { finding.checked != number }
+}
+
+// Whether the magistrate would hear the statements with these numbers.
+pub spec fn Inquiry.may_cite(self, cited: [Int]) -> Bool {
+  cited.size <= max_cited and every number in cited { 1 <= number <= @statements.size }
+}
+
 pub fn Inquiry.question_refusal(self, time: Minute) -> Refusal? {
+  claim (result is none) == @may_ask(time)
+
   if @questions_left() == 0 { return :no_questions_left }
   if not question_times().has(time) { return :bad_time }
   if @statements.any(said => said is :answer(answer) and answer.time == time) {
@@ -72,7 +105,9 @@ pub fn Inquiry.question_refusal(self, time: Minute) -> Refusal? {
 }
 
 pub fn Inquiry.record_answer(edit self, answer: Whereabouts) {
+  claim succeeds == (old self).may_ask(answer.time)
   claim @statements == if fails { old @statements } else { old @statements + [:answer(answer)] }
+  claim @findings == old @findings and identical(@case, old @case)
 
   if @question_refusal(answer.time) is some(refusal) { fail refusal }
   @statements.push(:answer(answer))
@@ -85,6 +120,9 @@ pub fn Inquiry.statement(self, number: Int) -> Statement {
 
 // Returns the answer with this number, or fails if the constable can't be sent to check it.
 pub fn Inquiry.answer_to_check(self, number: Int) -> Whereabouts {
+  claim succeeds == @may_check(number)
+  claim if succeeds { @statements[number - 1] == :answer(result) }
+
   if @checks_left() == 0 { fail Refusal.no_checks_left }
   :answer(answer) = @statement(number) else fail Refusal.denial_checked
   if @findings.any(finding => finding.checked == number) { fail Refusal.already_checked }
@@ -92,6 +130,10 @@ pub fn Inquiry.answer_to_check(self, number: Int) -> Whereabouts {
 }
 
 pub fn Inquiry.record_finding(edit self, finding: Finding) {
+  claim succeeds == (old self).may_check(finding.checked)
+  claim @findings == if fails { old @findings } else { old @findings + [finding] }
+  claim @statements == old @statements and identical(@case, old @case)
+
   _ = @answer_to_check(finding.checked)
   @findings.push(finding)
 }
@@ -127,7 +169,7 @@ pub spec fn Inquiry.is_explained_by(self, journey: Journey, cited: [Int]) -> Boo
 
 // Judges an accusation that cites the statements with these numbers.
 pub fn Inquiry.judge(self, cited: [Int]) -> Verdict {
-  claim succeeds == (cited.size <= max_cited and every n in cited { 1 <= n <= @statements.size })
+  claim succeeds == @may_cite(cited)
   claim if succeeds {
     match result {
       :broken => every journey: Journey { not @is_explained_by(journey, cited) }
