@@ -19,14 +19,46 @@ pub data Ending { inquiry: Inquiry, truth: Journey, cited: List<Int>, verdict: V
 pub fn Duel.new(take case: Case, take truth: Journey) -> Duel {
   require case.journeys.has(truth) and case.setting.is_guilty(truth)
 
+  // Nothing about the truth goes into the record.
+  claim identical(result.inquiry, Inquiry.new(case)) and result.truth == truth
+
   Duel { inquiry: Inquiry.new(case), truth }
 }
 
-pub fn Duel.record_answer(edit self, answer: Whereabouts) { @inquiry.record_answer(answer) }
+pub fn Duel.record_answer(edit self, answer: Whereabouts) {
+  claim succeeds == (old @inquiry).may_ask(answer.time)
+  claim @inquiry.statements
+    == if fails { old @inquiry.statements } else { old @inquiry.statements + [:answer(answer)] }
+  claim @inquiry.findings == old @inquiry.findings and @is_same_mystery_as(old self)
+
+  @inquiry.record_answer(answer)
+}
+
+// Neither side can change the case or the real journey once the questions have begun.
+pub spec fn Duel.is_same_mystery_as(self, other: Duel) -> Bool {
+  identical(@inquiry.case, other.inquiry.case) and @truth == other.truth
+}
 
 // Sends the constable to check an answer. A true one is confirmed. A false one finds no witness,
 // and the constable picks up the real trail half an hour later.
 pub fn Duel.check(edit self, number: Int) -> Finding {
+  claim succeeds == (old @inquiry).may_check(number)
+  claim if succeeds {
+    result.checked == number
+      and @inquiry.statements[number - 1] is :answer(said)
+      and if @truth.place_at(said.time) == said.place {
+        result.fact == said
+      } else {
+        result.fact.time == said.time + 30
+          and result.fact.place == @truth.place_at(result.fact.time)
+      }
+  }
+
+  // That one fact is all that the record gains, and a refused check costs nothing.
+  claim @inquiry.findings
+    == if fails { old @inquiry.findings } else { old @inquiry.findings + [result] }
+  claim @inquiry.statements == old @inquiry.statements and @is_same_mystery_as(old self)
+
   answer = @inquiry.answer_to_check(number)
   time = if answer.fits(@truth) { answer.time } else { answer.time + half_hour }
   finding = Finding { checked: number, fact: Whereabouts { time, place: @truth.place_at(time) } }
@@ -37,7 +69,10 @@ pub fn Duel.check(edit self, number: Int) -> Finding {
 pub fn Duel.accuse(self, cited: [Int]) -> Ending {
   claim succeeds == @inquiry.may_cite(cited)
   claim if succeeds {
-    result.verdict == @inquiry.judge(cited) and result.truth == @truth
+    result.verdict == @inquiry.judge(cited)
+      and result.truth == @truth
+      and result.cited == cited
+      and identical(result.inquiry, @inquiry)
   }
 
   // The truth convicts nobody: an alibi is broken only if a cited statement is a lie.
@@ -52,5 +87,7 @@ pub fn Duel.accuse(self, cited: [Int]) -> Ending {
 }
 
 pub fn Duel.release(self) -> Ending {
+  claim result.verdict is :stands(_) and identical(result, @accuse([]))
+
   @accuse([]) catch _ { panic("citing nothing is always allowed") }
 }

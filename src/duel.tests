@@ -21,6 +21,12 @@ test "a lie survives its check if the trains still connect" {
   expect duel.accuse([1, 2]).verdict is :stands(story) and trains(story) == [14, 14]
 }
 
+test "a lie about the last half hour turns up only the arrest" {
+  var duel = duel_after([12, 14])
+  duel.record_answer(seen("16:30", :station(ashby)))
+  expect duel.check(2).fact == seen("17:00", :station(calder))
+}
+
 test "a refused check finds nothing out" {
   var duel = duel_after([12, 14])
   expect duel.check(1) fails :denial_checked

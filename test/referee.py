@@ -62,9 +62,16 @@ class Game:
         found = self.find(rf'(\d)\. "At {TIME} I was {PLACE}')
         return {int(number): (minutes(time), place) for number, time, place in found}
 
+    def reports(self):
+        """For each check: the statement's number, whether it was confirmed, and the sighting."""
+        found = self.find(rf"constable (confirms|finds no witness for) statement (\d)[:.] (?:But )?"
+                          rf"a (porter|guard) saw the suspect at {TIME} {PLACE}")
+        assert all((witness == "guard") == place.isdigit() for _, _, witness, _, place in found)
+        return [(int(number), outcome == "confirms", (minutes(time), place))
+                for outcome, number, _, time, place in found]
+
     def facts(self):
-        found = self.find(rf"saw the suspect at {TIME} {PLACE}")
-        return [(minutes(time), place) for time, place in found] + [(END, self.arrested_at)]
+        return [sighting for _, _, sighting in self.reports()] + [(END, self.arrested_at)]
 
     def count_journeys(self, cited, also=()):
         """Counts the journeys that fit the facts and these statements."""
@@ -114,6 +121,10 @@ class Game:
         truth, story = self.itinerary("WHAT REALLY HAPPENED"), self.itinerary("THE SUSPECT'S STORY")
         assert self.scene in map(truth, CRIME_HOURS) and self.scene not in map(story, CRIME_HOURS)
         assert all(truth(time) == place for time, place in self.facts())
+        for number, is_confirmed, (seen_at, _) in self.reports():
+            time, place = self.answers()[number]
+            assert is_confirmed == (truth(time) == place)
+            assert seen_at == (time if is_confirmed else time + 30)
         if "No journey fits all" not in self.text:
             assert all(story(time) == place for time, place in self.answers().values())
         assert len(self.answers()) <= 6 and len(self.find("The constable (?:confirms|finds)")) <= 2
@@ -127,6 +138,7 @@ def play_detective(game, rng):
     checked = rng.sample(range(2, 8), 2)
     for number in checked:
         game.send(f"check {number}")
+    assert [number for number, _, _ in game.reports()] == checked
     cited = checked + [rng.randint(1, 7)]
     game.send("accuse " + " ".join(map(str, cited)))
     return game.finish(cited)
