@@ -16,7 +16,30 @@ const mid_crime_hours = 13 * 60
 const odds_against_a_lie = 8
 
 pub fn next_move(inquiry: Inquiry) -> Move uses nothing {
-  claim if result is :ask(time) { best_question(inquiry) == time }
+  // It accuses whenever it can win, and never otherwise.
+  claim every cited: List<Int> {
+    if inquiry.is_broken_by(cited) { result is :accuse(_) }
+  }
+
+  claim if result is :accuse(cited) { inquiry.is_broken_by(cited) }
+
+  // It keeps the rules, and never gives up with a question or a check to spend.
+  claim if result is :ask(time) { inquiry.may_ask(time) and best_question(inquiry) == time }
+  claim if result is :check(number) { inquiry.may_check(number) }
+  claim if result is :release {
+    (every time: Minute { not inquiry.may_ask(time) })
+      and every number: Int { not inquiry.may_check(number) }
+  }
+
+  // It asks five questions, checks, asks the sixth and checks again.
+  claim if result is not :accuse(_) {
+    match (inquiry.statements.size - 1, inquiry.findings.size) {
+      (0..=4, 0) | (5, 1) => result is :ask(_)
+      (5, 0) | (6, 1) => result is :check(_)
+      (6, 2) => result is :release
+      else => true
+    }
+  }
 
   if breaking_citation(inquiry) is some(cited) { return :accuse(cited) }
   is_time_to_check = inquiry.questions_left() <= questions_held_back and inquiry.findings.is_empty()
@@ -27,16 +50,20 @@ pub fn next_move(inquiry: Inquiry) -> Move uses nothing {
 
 // Returns the time whose worst answer would leave the fewest journeys that fit the suspect's story.
 pub fn best_question(inquiry: Inquiry) -> Minute? {
-  claim (result is none) == question_times().all(time => inquiry.question_refusal(time) is not none)
+  claim (result is none) == (inquiry.questions_left() == 0)
   claim if result is some(chosen) {
     stories = inquiry.journeys_fitting(inquiry.statements)
-    inquiry.question_refusal(chosen) is none and every time in question_times() {
-      if inquiry.question_refusal(time) is none {
+    inquiry.may_ask(chosen) and every time: Minute {
+      if inquiry.may_ask(time) {
         most_left(stories, chosen) <= most_left(stories, time)
+          and if most_left(stories, chosen) == most_left(stories, time) {
+            (chosen - 13 * 60).abs() <= (time - 13 * 60).abs()
+          }
       }
     }
   }
 
+  proof inquiry.has_a_time_to_ask_about()
   stories = inquiry.journeys_fitting(inquiry.statements)
   question_times()
     .filter(time => inquiry.question_refusal(time) is none)
@@ -60,6 +87,11 @@ fn most_left(journeys: [Journey], time: Minute) -> Int {
 
 // Returns the number of the answer whose check is likeliest to break the alibi.
 fn best_check(inquiry: Inquiry) -> Int? {
+  claim if result is some(number) { inquiry.may_check(number) }
+  claim every number: Int {
+    if inquiry.may_check(number) { result is not none }
+  }
+
   var answers = List<(Int, Whereabouts)>()
   for number in 1..=inquiry.statements.size {
     answer = inquiry.answer_to_check(number) catch _ { continue }
@@ -89,14 +121,51 @@ fn likelihood(inquiry: Inquiry, journey: Journey) -> Int {
 
 // Returns the fewest statements that break the alibi, if the magistrate would hear that many.
 pub fn breaking_citation(inquiry: Inquiry) -> List<Int>? {
-  var citations: List<List<Int>> = [[]]
-  for number in 1..=inquiry.statements.size {
-    citations.append(
-      citations.filter(cited => cited.size < max_cited).map(cited => cited + [number])
-    )
+  claim if result is some(chosen) { inquiry.is_broken_by(chosen) }
+  claim every cited: List<Int> {
+    if inquiry.is_broken_by(cited) { result is some(chosen) and chosen.size <= cited.size }
   }
 
-  citations.sorted_by(cited => cited.size).first_where(cited => {
+  candidates = citations(inquiry.statements.size)
+  prove every cited: List<Int> {
+    if inquiry.is_broken_by(cited) {
+      candidates.has(in_order(cited, inquiry.statements.size))
+        and inquiry.is_broken_by(in_order(cited, inquiry.statements.size))
+        and in_order(cited, inquiry.statements.size).size <= cited.size
+    }
+  }
+
+  candidates.sorted_by(cited => cited.size).first_where(cited => {
     (inquiry.judge(cited) catch _ { panic("these citations are allowed") }) is :broken
   })
+}
+
+// Every choice of statements that the magistrate would hear, out of the first `count`.
+fn citations(count: Size) -> List<List<Int>> {
+  claim every cited: List<Int> {
+    if cited.size <= max_cited { result.has(in_order(cited, count)) }
+  }
+
+  var choices: List<List<Int>> = [[]]
+  for at in 0..count {
+    invariant every cited: List<Int> {
+      if cited.size <= max_cited { choices.has(in_order(cited, at)) }
+    }
+
+    choices.append(choices.filter(cited => cited.size < max_cited).map(cited => cited + [at + 1]))
+  }
+
+  choices
+}
+
+// The numbers from 1 to `last` that are cited, in order and once each.
+spec fn in_order(cited: [Int], last: Int) -> [Int] {
+  claim every number: Int {
+    result.has(number) == (1 <= number <= last and cited.has(number))
+  }
+
+  claim result.size <= cited.count(number => number <= last)
+
+  if last < 1 { return [] }
+  if cited.has(last) { in_order(cited, last - 1) + [last] } else { in_order(cited, last - 1) }
 }

@@ -80,6 +80,18 @@ pub spec fn Inquiry.may_ask(self, time: Minute) -> Bool {
     and every said in @statements { not (said is :answer(answer) and answer.time == time) }
 }
 
+// There are more times to ask about than there are questions.
+pub proof fn Inquiry.has_a_time_to_ask_about(self) {
+  claim (@questions_left() > 0) == any time: Minute { @may_ask(time) }
+
+  if @questions_left() > 0 and every time: Minute { not @may_ask(time) } {
+    hours: List<Int> = [600, 660, 720, 780, 840, 900, 960]
+    asked = @statements.map(said => if said is :answer(answer) { Int(answer.time) } else { 0 })
+    prove every hour in hours { not @may_ask(Minute(hour)) and asked.has(hour) }
+    pigeonhole(hours, hour => hour, asked)
+  }
+}
+
 // Whether a check is left, and this is the number of an answer that hasn't been checked.
 pub spec fn Inquiry.may_check(self, number: Int) -> Bool {
   @findings.size < max_checks
@@ -165,6 +177,11 @@ pub spec fn Inquiry.is_explained_by(self, journey: Journey, cited: [Int]) -> Boo
         }
       }
     }
+}
+
+// Whether the detective would win by citing the statements with these numbers.
+pub spec fn Inquiry.is_broken_by(self, cited: [Int]) -> Bool {
+  @may_cite(cited) and every journey: Journey { not @is_explained_by(journey, cited) }
 }
 
 // Judges an accusation that cites the statements with these numbers.

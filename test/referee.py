@@ -10,6 +10,7 @@ import re
 import subprocess
 import sys
 from collections import Counter, defaultdict
+from itertools import combinations
 
 START, END = 9 * 60, 17 * 60
 CRIME_HOURS = [hour * 60 for hour in range(11, 16)]
@@ -99,6 +100,15 @@ class Game:
                     del states[place, at]
         return sum(states.values())
 
+    def fewest_to_cite(self):
+        """The size of the smallest accusation that would win, or None if none would."""
+        numbers = [1, *self.answers()]
+        if self.count_journeys(numbers) == 0:
+            for size in 1, 2, 3:
+                if any(self.count_journeys(cited) == 0 for cited in combinations(numbers, size)):
+                    return size
+        return None
+
     def itinerary(self, heading):
         """Checks the rides under a heading against the timetable, and returns where they put you."""
         section = self.text.split(heading)[1].split("\n\n")[0]
@@ -150,13 +160,16 @@ def play_suspect(game, rng):
     while asked := re.search(f"Where were you at {TIME}", reply):
         answers = game.answers()
         story = [1, *answers]
+        assert game.fewest_to_cite() is None
+        assert len(game.reports()) == (1 if len(answers) == 5 else 0)
         left = {
             time: {place: game.count_journeys(story, [(time, place)]) for place in places
                    if place in game.change or game.calls[place][0][0] < time < game.calls[place][-1][0]}
             for time in QUESTION_TIMES if time not in dict(answers.values())
         }
         options = left[minutes(asked[1])]
-        assert max(options.values()) == min(max(counts.values()) for counts in left.values())
+        rank = {time: (max(counts.values()), abs(time - 13 * 60)) for time, counts in left.items()}
+        assert rank[minutes(asked[1])] == min(rank.values())
         believable = [place for place in options if options[place] > 0]
         if believable and rng.random() < 0.9:
             hint = " ".join(game.send("hint").split())
@@ -168,6 +181,8 @@ def play_suspect(game, rng):
     evidence = game.text.partition("THE ALIBI IS BROKEN")[2].partition("together with")[0]
     cited = [int(number) for number in re.findall(r'(\d)\. "', evidence)]
     assert len(cited) <= 3 and ("It won't do" in game.text) == bool(cited)
+    assert len(cited) == (game.fewest_to_cite() or 0)
+    assert cited or (len(game.answers()), len(game.reports())) == (6, 2)
     return game.finish(cited)
 
 
