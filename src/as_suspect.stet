@@ -109,6 +109,25 @@ fn ride_refused(setting: Setting, refusal: RideRefusal) -> Text {
 }
 
 fn face_the_detective(edit player: Player, edit duel: Duel, truth: Journey) -> Ending {
+  // Every move is the one that the detective chose from the public record.
+  claim before Duel.record_answer(now, answer) {
+    detective.next_move(now.inquiry) == :ask(answer.time)
+  }
+
+  claim before Duel.check(now, number) { detective.next_move(now.inquiry) == :check(number) }
+  claim before Duel.accuse(now, cited) {
+    detective.next_move(now.inquiry) == :accuse(cited)
+      or (detective.next_move(now.inquiry) == :release and cited.is_empty())
+  }
+
+  // The rules refuse none of them, and an alibi that could be broken at the end is broken.
+  claim never fails inquiry.Refusal
+  claim if succeeds {
+    every cited: List<Int> {
+      if result.inquiry.is_broken_by(cited) { result.verdict is :broken }
+    }
+  }
+
   loop {
     match detective.next_move(duel.inquiry) {
       :ask(time) => {
@@ -135,6 +154,8 @@ fn face_the_detective(edit player: Player, edit duel: Duel, truth: Journey) -> E
 }
 
 fn hear_answer(edit player: Player, inquiry: Inquiry, truth: Journey, time: Minute) -> Whereabouts {
+  claim if succeeds { result.time == time }
+
   setting = inquiry.case.setting
   running = setting.railway.timetable.hops_under_way(time).map(hop => hop.train).sorted()
   really = narration.place(setting.railway, Whereabouts { time, place: truth.place_at(time) })

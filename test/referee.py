@@ -178,6 +178,7 @@ def play_suspect(game, rng):
         else:
             answer = rng.choice(list(options))
         reply = game.send(answer)
+        assert game.answers() == {**answers, len(answers) + 2: (minutes(asked[1]), answer)}
     evidence = game.text.partition("THE ALIBI IS BROKEN")[2].partition("together with")[0]
     cited = [int(number) for number in re.findall(r'(\d)\. "', evidence)]
     assert len(cited) <= 3 and ("It won't do" in game.text) == bool(cited)
