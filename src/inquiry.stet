@@ -152,6 +152,15 @@ pub fn Inquiry.record_finding(edit self, finding: Finding) {
 
 // Whether the journey fits everything that the constable has verified, and these statements.
 pub fn Inquiry.fits(self, journey: Journey, statements: [Statement]) -> Bool {
+  claim result
+    == ((every finding in @findings { journey.place_at(finding.fact.time) == finding.fact.place })
+      and every statement in statements {
+        match statement {
+          :denial => not @case.setting.is_guilty(journey)
+          :answer(answer) => journey.place_at(answer.time) == answer.place
+        }
+      })
+
   @findings.all(finding => finding.fact.fits(journey))
     and statements.all(statement => statement.fits(@case.setting, journey))
 }
@@ -160,6 +169,8 @@ pub fn Inquiry.journeys_fitting(self, statements: [Statement]) -> List<Journey> 
   claim every journey: Journey {
     result.has(journey) == (@case.setting.is_possible(journey) and @fits(journey, statements))
   }
+
+  claim result.all_distinct(journey => journey)
 
   @case.journeys.filter(journey => @fits(journey, statements))
 }

@@ -48,7 +48,8 @@ pub fn Setting.is_guilty(self, journey: Journey) -> Bool {
 }
 
 pub type Case { pub readonly setting: Setting, pub readonly journeys: Frozen<List<Journey>> }
-  // `journeys` lists exactly the possible journeys.
+  // `journeys` lists exactly the possible journeys, once each.
+  claim @journeys.all_distinct(journey => journey)
   claim every journey in @journeys { @setting.is_possible(journey) }
   claim every journey: Journey {
     if @setting.is_possible(journey) { @journeys.has(journey) }

@@ -21,11 +21,16 @@ pub type Timetable {
   claim every later in 0..@hops.size {
     every earlier in 0..later { @hops[earlier].departs <= @hops[later].departs }
   }
+  // A hop that was there twice would have every journey that takes it counted twice.
+  claim @hops.all_distinct(hop => hop)
 
 pub fn Timetable.new(change_minutes: [Minute; station_count], hops: [Hop]) -> Timetable {
-  claim result.change_minutes == change_minutes and is_permutation(result.hops, hops)
+  claim result.change_minutes == change_minutes
+  claim every hop: Hop { result.hops.has(hop) == hops.has(hop) }
 
-  Timetable { change_minutes, hops: hops.sorted_by(hop => hop.departs) }
+  sorted = Set.of(hops).keys().sorted_by(hop => hop.departs)
+  proof permutation_distinct(Set.of(hops).keys(), sorted, hop => hop)
+  Timetable { change_minutes, hops: sorted }
 }
 
 pub fn Timetable.hops_under_way(self, time: Minute) -> List<Hop> {
@@ -59,10 +64,14 @@ pub fn Timetable.journeys_from(self, start: Station) -> List<Journey> {
     if journey.start == start and @allows(journey) { result.has(journey) }
   }
 
+  claim result.all_distinct(journey => journey)
+
   var journeys: List<Journey> = [Journey { start }]
   for at, hop in @hops {
     invariant every journey in journeys { journey.start == start and @allows(journey) }
     invariant @lists_all(journeys, start, at)
+    invariant journeys.all_distinct(journey => journey)
+    invariant every journey in journeys { journey.ends_among(@hops[..at]) }
 
     longer = journeys.filter(journey => @can_catch(journey, hop)).map(journey => journey.then(hop))
     prove every journey: Journey {
@@ -76,6 +85,9 @@ pub fn Timetable.journeys_from(self, start: Station) -> List<Journey> {
       }
     }
 
+    prove longer.all_distinct(journey => journey)
+    prove not @hops[..at].has(hop)
+    prove every journey in longer { not journey.ends_among(@hops[..at]) }
     journeys.append(longer)
   }
 

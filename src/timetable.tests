@@ -27,6 +27,10 @@ test "a traveller is aboard between departure and arrival" {
   expect journey.place_at(each(620, 1439)) == :station(1)
 }
 
+test "a hop that's given twice makes no second journey" {
+  expect Timetable.new([0; 6], [first_leg, first_leg]).journeys_from(0).size == 2
+}
+
 test "each journey is listed once" {
   back = Hop { train: 2, from: 1, to: 0, departs: 630, arrives: 650 }
   again = Hop { train: 3, from: 0, to: 1, departs: 660, arrives: 680 }
