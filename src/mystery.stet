@@ -60,6 +60,15 @@ pub type Case { pub readonly setting: Setting, pub readonly journeys: Frozen<Lis
 
 // Returns none if the suspect would have no alibi, or no way to commit the crime.
 pub fn Case.of(take setting: Setting) -> Case? {
+  claim if result is some(case) { identical(case.setting, old setting) }
+  claim (result is not none)
+    == ((any journey: Journey {
+      (old setting).is_possible(journey) and (old setting).is_guilty(journey)
+    })
+      and any journey: Journey {
+        (old setting).is_possible(journey) and not (old setting).is_guilty(journey)
+      })
+
   journeys = setting.railway.timetable.journeys_from(setting.home)
     .filter(journey => journey.place_at(day_ends) == :station(setting.arrested_at))
   if journeys.all(journey => setting.is_guilty(journey)) { return none }
@@ -77,6 +86,14 @@ pub fn Case.innocent_journeys(self) -> List<Journey> {
 
 // Draws settings until one makes a good game.
 pub fn generate(edit rng: Rng) -> Case {
+  claim result.journeys.count(journey => result.setting.is_guilty(journey)) >= 40
+  claim result.journeys.count(journey => not result.setting.is_guilty(journey)) >= 40
+  claim every hour in 11..=15 {
+    any journey in result.journeys {
+      journey.place_at(Minute(hour * 60)) == :station(result.setting.scene)
+    }
+  }
+
   loop {
     stations = rng.sample(List.filled_by(station_count, at => Station(at)), 3)
     setting = Setting {

@@ -142,7 +142,9 @@ class Game:
 
 
 def play_detective(game, rng):
-    assert game.count_journeys([1]) > 0
+    innocent = game.count_journeys([1])
+    assert innocent >= 40 and game.count_journeys([]) - innocent >= 40
+    assert all(game.count_journeys([], [(hour, game.scene)]) > 0 for hour in CRIME_HOURS)
     for time in rng.sample(QUESTION_TIMES[2:-2], 6):
         game.send(f"ask {time // 60}:{time % 60:02}")
     checked = rng.sample(range(2, 8), 2)
