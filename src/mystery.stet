@@ -47,6 +47,11 @@ pub fn Setting.is_guilty(self, journey: Journey) -> Bool {
   crime_hours.any(hour => journey.place_at(hour) == :station(@scene))
 }
 
+// Whether the suspect could really have made this journey, and committed the crime on it.
+pub spec fn Setting.could_be_real(self, journey: Journey) -> Bool {
+  @is_possible(journey) and @is_guilty(journey)
+}
+
 pub type Case { pub readonly setting: Setting, pub readonly journeys: Frozen<List<Journey>> }
   // `journeys` lists exactly the possible journeys, once each.
   claim @journeys.all_distinct(journey => journey)

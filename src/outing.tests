@@ -1,4 +1,7 @@
-import ./samples { ashby, barrow, calder, small_case, small_setting, trains }
+import ./mystery { Setting }
+import ./railway { Railway }
+import ./samples { ashby, at, barrow, calder, small_case, small_setting, trains }
+import ./timetable { Timetable }
 
 test "a journey is complete once it takes in the crime and the arrest" {
   var outing = Outing.new(small_case())
@@ -36,6 +39,37 @@ test "undo takes back one train" {
   outing.ride(11, ashby)
   outing.undo()
   expect trains(outing.so_far) == [12]
+}
+
+test "undo keeps an earlier ride on the same train" {
+  // Train 10 is left at Barrow, overtaken by train 12, and boarded again at Dalby.
+  dalby: Station = 3
+  timetable = Timetable.new([1; 6], [
+    Hop { train: 10, from: ashby, to: barrow, departs: at("10:40"), arrives: at("10:55") },
+    Hop { train: 10, from: barrow, to: dalby, departs: at("10:55"), arrives: at("11:40") },
+    Hop { train: 12, from: barrow, to: dalby, departs: at("11:05"), arrives: at("11:20") },
+    Hop { train: 10, from: dalby, to: calder, departs: at("11:40"), arrives: at("11:55") },
+  ])
+  setting = Setting { ..small_setting(), railway: Railway { ..small_setting().railway, timetable } }
+  var outing = Outing.new(Case.of(setting) else panic("it's a case"))
+  outing.ride(10, barrow)
+  outing.ride(12, dalby)
+  outing.ride(10, calder)
+  outing.undo()
+  expect trains(outing.so_far) == [10, 12]
+}
+
+test "any guilty journey can be made, a train at a time" {
+  var rng = random.new(each(0..6))
+  case = mystery.generate(edit rng)
+  for journey in rng.sample(case.guilty_journeys(), 20) {
+    var outing = Outing.new(case)
+    for ride in journey.hops.chunks_by(hop => hop.train) {
+      outing.ride(ride[0].train, ride[ride.size - 1].to)
+    }
+
+    expect outing.so_far == journey and outing.is_complete()
+  }
 }
 
 type SmallNumber = Int where 0 <= it <= 6
