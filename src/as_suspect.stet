@@ -51,11 +51,15 @@ fn real_journey(setting: Setting, journey: Journey) -> Text {
 }
 
 fn make_journey(edit player: Player, edit rng: Rng, case: Case) -> Journey {
+  claim if succeeds { case.setting.could_be_real(result) }
+
   setting = case.setting
   say("First, your secret journey. You have to {errand(setting)}.")
   say(journey_help)
   var outing = Outing.new(case)
   loop {
+    invariant identical(outing.case, case)
+
     words = player.reply(journey_prompt(setting, outing))
     match words {
       ["done"] if outing.is_complete() => return outing.so_far

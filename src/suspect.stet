@@ -13,6 +13,8 @@ const journeys_weighed = 10
 // Picks an hour for the crime, and a real journey that takes few lies to cover. For fair play, it
 // prefers one whose cover a single well-chosen check would break.
 pub fn plan_journey(edit rng: Rng, case: Case) -> Journey {
+  claim case.setting.could_be_real(result)
+
   guilty = case.guilty_journeys()
   scene = case.setting.scene
   hours = crime_hours.filter(hour => guilty.any(trip => trip.place_at(hour) == :station(scene)))
@@ -50,6 +52,8 @@ fn lies(story: Journey, truth: Journey) -> List<Minute> {
 }
 
 fn can_be_caught(case: Case, truth: Journey, story: Journey) -> Bool {
+  proved require case.setting.could_be_real(truth)
+
   lies(story, truth).any(time => {
     var rehearsal = Duel.new(case, truth)
     {

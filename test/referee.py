@@ -15,13 +15,17 @@ from itertools import combinations
 START, END = 9 * 60, 17 * 60
 CRIME_HOURS = [hour * 60 for hour in range(11, 16)]
 QUESTION_TIMES = range(START + 30, END, 30)
-PROMPTS = ("Inspector?", "or release?", "where to?", "(Really, ")
+PROMPTS = ("Inspector?", "or release?", "where to?", "or done?", "(Really, ")
 TIME = r"(\d\d:\d\d)"
 PLACE = r"(?:at|on train) (\w+)"  # A place is a station's name or a train's number.
 
 
 def minutes(text):
     return int(text[:2]) * 60 + int(text[3:])
+
+
+def clock(time):
+    return f"{time // 60:02}:{time % 60:02}"
 
 
 class Game:
@@ -100,6 +104,32 @@ class Game:
                     del states[place, at]
         return sum(states.values())
 
+    def rides_from(self, ridden):
+        """Every ride that could come next, as (train, origin, departs, destination, arrives)."""
+        last, _, _, station, now = ridden[-1] if ridden else (None, None, None, self.home, START)
+        for train, calls in self.calls.items():
+            ready = now if last in (None, train) else now + self.change[station]
+            for (departs, origin), (arrives, to) in combinations(calls, 2):
+                if origin == station and ready <= departs:
+                    yield train, origin, departs, to, arrives
+
+    def place_at(self, ridden, time):
+        place = self.home
+        for train, _, departs, to, arrives in ridden:
+            if departs < time:
+                place = train if time < arrives else to
+        return place
+
+    def is_errand_done(self, ridden):
+        at_scene = any(self.place_at(ridden, hour) == self.scene for hour in CRIME_HOURS)
+        return at_scene and self.place_at(ridden, END) == self.arrested_at
+
+    def can_finish(self, ridden):
+        return self.is_errand_done(ridden) or self.can_go_on(ridden)
+
+    def can_go_on(self, ridden):
+        return any(self.can_finish(ridden + [ride]) for ride in self.rides_from(ridden))
+
     def fewest_to_cite(self):
         """The size of the smallest accusation that would win, or None if none would."""
         numbers = [1, *self.answers()]
@@ -146,7 +176,7 @@ def play_detective(game, rng):
     assert innocent >= 40 and game.count_journeys([]) - innocent >= 40
     assert all(game.count_journeys([], [(hour, game.scene)]) > 0 for hour in CRIME_HOURS)
     for time in rng.sample(QUESTION_TIMES[2:-2], 6):
-        game.send(f"ask {time // 60}:{time % 60:02}")
+        game.send(f"ask {clock(time)}")
     checked = rng.sample(range(2, 8), 2)
     for number in checked:
         game.send(f"check {number}")
@@ -156,10 +186,38 @@ def play_detective(game, rng):
     return game.finish(cited)
 
 
+def make_journey(game, rng):
+    """Types rides, good and bad, until the secret journey is made. Returns the last reply."""
+    ridden, is_over = [], False
+    while not is_over:
+        rides = {f"{ride[0]} {ride[3]}": ride for ride in game.rides_from(ridden)}
+        stray = f"{rng.choice(list(game.calls))} {rng.choice(list(game.change))}"
+        typed = rng.choices([rng.choice(list(rides) or [stray]), stray, "undo", "done", "auto"],
+                            weights=[70, 15, 4, 10, 1])[0]
+        reply = game.send(typed)
+        if typed == "undo":
+            last = ridden[-1:]
+            while ridden and ridden[-1][0] == last[0][0]:
+                ridden.pop()
+        elif typed in rides and game.can_finish(ridden + [rides[typed]]):
+            ridden.append(rides[typed])
+        is_over = typed == "auto" or (
+            game.is_errand_done(ridden) and (typed == "done" or not game.can_go_on(ridden)))
+        assert is_over == ("Your real journey" in reply)
+        *_, station, now = ridden[-1] if ridden else (game.home, START)
+        assert is_over or f"It's {clock(now)}, and you're at {station}." in reply
+    made = game.itinerary("Your real journey")
+    for time in range(START, now if typed == "auto" else END, 30):
+        assert made(time) == game.place_at(ridden, time)
+    return reply
+
+
 def play_suspect(game, rng):
     places = list(game.change) + list(game.calls)
-    reply = game.send("auto")
+    reply = make_journey(game, rng)
+    truth = game.itinerary("Your real journey")
     while asked := re.search(f"Where were you at {TIME}", reply):
+        assert re.search(rf"Really, you were {PLACE}", reply)[1] == truth(minutes(asked[1]))
         answers = game.answers()
         story = [1, *answers]
         assert game.fewest_to_cite() is None
@@ -186,6 +244,7 @@ def play_suspect(game, rng):
     assert len(cited) <= 3 and ("It won't do" in game.text) == bool(cited)
     assert len(cited) == (game.fewest_to_cite() or 0)
     assert cited or (len(game.answers()), len(game.reports())) == (6, 2)
+    assert all(truth(time) == game.itinerary("WHAT REALLY HAPPENED")(time) for time in range(START, END, 30))
     return game.finish(cited)
 
 
