@@ -1,9 +1,9 @@
 // The computer as the suspect.
 import random { Rng }
 import ./duel { Duel }
-import ./inquiry { Inquiry, Whereabouts, question_times }
+import ./inquiry { Inquiry, Statement, Whereabouts, question_times }
 import ./clock { Minute }
-import ./mystery { Case, crime_hours }
+import ./mystery { Case, Setting, crime_hours }
 import ./railway { pick }
 import ./timetable { Journey }
 
@@ -31,6 +31,14 @@ pub fn plan_journey(edit rng: Rng, case: Case) -> Journey {
 // and then to the truth. It changes when a finding rules it out and another would still do.
 pub fn cover_story(inquiry: Inquiry, truth: Journey) -> Journey {
   claim inquiry.case.setting.is_possible(result) and not inquiry.case.setting.is_guilty(result)
+  claim every other: Journey {
+    if inquiry.case.setting.is_possible(other) and not inquiry.case.setting.is_guilty(other) {
+      statements_left_out(inquiry, result) <= statements_left_out(inquiry, other)
+        and if statements_left_out(inquiry, result) == statements_left_out(inquiry, other) {
+          findings_left_out(inquiry, result) <= findings_left_out(inquiry, other)
+        }
+    }
+  }
 
   setting = inquiry.case.setting
   inquiry.case.innocent_journeys().min_by(
@@ -42,8 +50,47 @@ pub fn cover_story(inquiry: Inquiry, truth: Journey) -> Journey {
   ) else panic("every case has a false itinerary")
 }
 
+spec fn statements_left_out(inquiry: Inquiry, story: Journey) -> Int {
+  inquiry.statements.count(statement => not statement.fits(inquiry.case.setting, story))
+}
+
+spec fn findings_left_out(inquiry: Inquiry, story: Journey) -> Int {
+  inquiry.findings.count(finding => not finding.fact.fits(story))
+}
+
+// Whether one timetabled journey fits all of the statements.
+spec fn hang_together(setting: Setting, statements: [Statement]) -> Bool {
+  any story: Journey {
+    setting.is_possible(story) and every statement in statements { statement.fits(setting, story) }
+  }
+}
+
 pub fn answer(inquiry: Inquiry, truth: Journey, time: Minute) -> Whereabouts {
-  Whereabouts { time, place: cover_story(inquiry, truth).place_at(time) }
+  claim result.time == time
+
+  // No answer contradicts the earlier ones, or the denial.
+  claim if hang_together(inquiry.case.setting, inquiry.statements) {
+    hang_together(inquiry.case.setting, inquiry.statements + [:answer(result)])
+  }
+
+  story = cover_story(inquiry, truth)
+  said = Whereabouts { time, place: story.place_at(time) }
+  prove if hang_together(inquiry.case.setting, inquiry.statements) {
+    every statement in inquiry.statements + [:answer(said)] {
+      statement.fits(inquiry.case.setting, story)
+    }
+  } by {
+    prove inquiry.statements[0] == :denial
+    prove every other: Journey {
+      if every statement in inquiry.statements { statement.fits(inquiry.case.setting, other) } {
+        statements_left_out(inquiry, other) == 0
+      }
+    }
+
+    prove statements_left_out(inquiry, story) == 0
+  }
+
+  said
 }
 
 // The questions that the story would answer falsely.
