@@ -10,6 +10,7 @@ import re
 import subprocess
 import sys
 from collections import Counter, defaultdict
+from functools import lru_cache
 from itertools import combinations
 
 START, END = 9 * 60, 17 * 60
@@ -18,6 +19,14 @@ QUESTION_TIMES = range(START + 30, END, 30)
 PROMPTS = ("Inspector?", "or release?", "where to?", "or done?", "(Really, ")
 TIME = r"(\d\d:\d\d)"
 PLACE = r"(?:at|on train) (\w+)"  # A place is a station's name or a train's number.
+STATEMENTS = r"statements? (\d(?:, \d)*(?: and \d)?)"
+
+# Each of these has to come up in some game, or the rules about it weren't tried.
+MUST_SEE = [
+    "constable confirms", "finds no witness", "a guard saw", "No accusation is made", "story fits",
+    "The defence shows", "would have broken", "This one leaves out", "It could have been done",
+    "was a lie", "Not yet.", "That train left", "can't catch it", "After that, you couldn't",
+]
 
 
 def minutes(text):
@@ -26,6 +35,11 @@ def minutes(text):
 
 def clock(time):
     return f"{time // 60:02}:{time % 60:02}"
+
+
+@lru_cache(maxsize=16)
+def find_unwrapped(pattern, text):
+    return re.findall(pattern, " ".join(text.split()))
 
 
 class Game:
@@ -61,7 +75,7 @@ class Game:
         return self.read()
 
     def find(self, pattern):
-        return re.findall(pattern, " ".join(self.text.split()))
+        return find_unwrapped(pattern, self.text)
 
     def answers(self):
         found = self.find(rf'(\d)\. "At {TIME} I was {PLACE}')
@@ -78,10 +92,11 @@ class Game:
     def facts(self):
         return [sighting for _, _, sighting in self.reports()] + [(END, self.arrested_at)]
 
-    def count_journeys(self, cited, also=()):
+    def count_journeys(self, cited, also=(), facts=None, instant_change_at=None):
         """Counts the journeys that fit the facts and these statements."""
         answers = self.answers()
-        clues = self.facts() + [answers[number] for number in cited if number != 1] + list(also)
+        change = {**self.change, instant_change_at: 0}
+        clues = [*(facts or self.facts()), *(answers[number] for number in cited if number != 1), *also]
         assert all(time % 30 == 0 for time, _ in clues)
         calling = defaultdict(list)
         for train, calls in self.calls.items():
@@ -90,12 +105,11 @@ class Game:
         # A state is a place, and the first minute at which a train can be boarded there.
         states = Counter({(self.home, START): 1})
         for now in range(START, END + 1):
+            for train, station, _ in calling[now]:
+                states[station, now + change[station]] += states[train, 0]
             for train, station, is_last_stop in calling[now]:
-                aboard = states.pop((train, 0), 0)
-                if not is_last_stop:
-                    ready = sum(n for (place, at), n in states.items() if place == station and at <= now)
-                    states[train, 0] = aboard + ready
-                states[station, now + self.change[station]] += aboard
+                ready = sum(n for (place, at), n in states.items() if place == station and at <= now)
+                states[train, 0] = 0 if is_last_stop else states[train, 0] + ready
             if now % 30 != 0:
                 continue  # Every clue is on the hour or the half hour.
             for place, at in list(states):
@@ -104,11 +118,12 @@ class Game:
                     del states[place, at]
         return sum(states.values())
 
-    def rides_from(self, ridden):
+    def rides_from(self, ridden, change=None):
         """Every ride that could come next, as (train, origin, departs, destination, arrives)."""
         last, _, _, station, now = ridden[-1] if ridden else (None, None, None, self.home, START)
+        change = self.change[station] if change is None else change
         for train, calls in self.calls.items():
-            ready = now if last in (None, train) else now + self.change[station]
+            ready = now if last in (None, train) else now + change
             for (departs, origin), (arrives, to) in combinations(calls, 2):
                 if origin == station and ready <= departs:
                     yield train, origin, departs, to, arrives
@@ -165,10 +180,58 @@ class Game:
             time, place = self.answers()[number]
             assert is_confirmed == (truth(time) == place)
             assert seen_at == (time if is_confirmed else time + 30)
-        if "No journey fits all" not in self.text:
-            assert all(story(time) == place for time, place in self.answers().values())
         assert len(self.answers()) <= 6 and len(self.find("The constable (?:confirms|finds)")) <= 2
+        if is_broken:
+            self.judge_prosecution(cited)
+        else:
+            self.judge_defence(cited, story)
+        self.judge_story(story)
+        self.judge_truth(truth)
         return is_broken
+
+    def statements_in(self, pattern):
+        """The numbers that the pattern's group lists, or none if it wasn't printed."""
+        return [int(number) for number in re.findall(r"\d", "".join(self.find(pattern)))]
+
+    def fits(self, journey, cited):
+        clues = self.facts() + [self.answers()[number] for number in cited if number != 1]
+        is_denial_false = 1 in cited and self.scene in map(journey, CRIME_HOURS)
+        return all(journey(time) == place for time, place in clues) and not is_denial_false
+
+    def judge_prosecution(self, cited):
+        [(said, verified)] = self.find("what the suspect said:(.*) what was verified:(.*) THE SUSPECT'S")
+        assert [int(number) for number in re.findall(r'(\d)\. "', said)] == sorted(set(cited))
+        listed = [(minutes(time), place) for time, place in re.findall(rf"{TIME} {PLACE}", verified)]
+        assert listed == sorted({(START, self.home), *self.facts()})
+        too_tight = [(str(change), station) for station, change in self.change.items()
+                     if self.count_journeys(cited, instant_change_at=station) > 0]
+        assert self.find(r"but for the (\d+) minutes that it takes to change at (\w+)") == too_tight[:1]
+
+    def judge_defence(self, cited, story):
+        assert ("No accusation is made" in self.text) == (not cited)
+        assert self.statements_in(rf"fits {STATEMENTS} and every verified fact") == sorted(set(cited))
+        if cited:
+            needs_another = not self.fits(story, cited)
+            assert ("The defence shows" in self.text) == needs_another
+            assert not needs_another or self.fits(self.itinerary("The defence shows"), cited)
+        missed = self.statements_in(rf"Citing {STATEMENTS} would have broken")
+        assert len(missed) == (self.fewest_to_cite() or 0)
+        assert not missed or self.count_journeys(missed) == 0
+
+    def judge_story(self, story):
+        answers, arrest = self.answers(), [(END, self.arrested_at)]
+        left_out = [number for number, (time, place) in answers.items() if story(time) != place]
+        assert self.statements_in(rf"No journey fits all that was said\. This one leaves out {STATEMENTS}") == left_out
+        for more in combinations(answers, len(answers) - len(left_out) + 1):
+            assert self.count_journeys([1, *more], facts=arrest) == 0
+        assert self.fits(story, [1, *answers]) == (self.count_journeys([1, *answers]) > 0)
+
+    def judge_truth(self, truth):
+        hour = next(hour for hour in CRIME_HOURS if truth(hour) == self.scene)
+        assert self.find(rf"The clock at (\w+) was striking {TIME}") == [(self.scene, clock(hour))]
+        lies = [(str(number), clock(time), truth(time))
+                for number, (time, place) in self.answers().items() if truth(time) != place]
+        assert self.find(rf"Statement (\d) was a lie: at {TIME} the suspect was {PLACE}") == lies
 
 
 def play_detective(game, rng):
@@ -181,8 +244,10 @@ def play_detective(game, rng):
     for number in checked:
         game.send(f"check {number}")
     assert [number for number, _, _ in game.reports()] == checked
-    cited = checked + [rng.randint(1, 7)]
-    game.send("accuse " + " ".join(map(str, cited)))
+    cited = checked + [rng.randint(1, 7)] if rng.random() < 0.8 else []
+    if game.fewest_to_cite() and rng.random() < 0.5:
+        cited = rng.sample([number for number in range(1, 8) if number not in checked], 2)  # Bungle it.
+    game.send("accuse " + " ".join(map(str, cited)) if cited else "release")
     return game.finish(cited)
 
 
@@ -192,8 +257,10 @@ def make_journey(game, rng):
     while not is_over:
         rides = {f"{ride[0]} {ride[3]}": ride for ride in game.rides_from(ridden)}
         stray = f"{rng.choice(list(game.calls))} {rng.choice(list(game.change))}"
-        typed = rng.choices([rng.choice(list(rides) or [stray]), stray, "undo", "done", "auto"],
-                            weights=[70, 15, 4, 10, 1])[0]
+        hurried = [f"{ride[0]} {ride[3]}" for ride in game.rides_from(ridden, change=0)]
+        too_tight = [words for words in hurried if words not in rides]
+        ride, dash = (rng.choice(choices or [stray]) for choices in (list(rides), too_tight))
+        [typed] = rng.choices([ride, dash, stray, "undo", "done", "auto"], weights=[60, 15, 10, 4, 10, 1])
         reply = game.send(typed)
         if typed == "undo":
             last = ridden[-1:]
@@ -231,7 +298,12 @@ def play_suspect(game, rng):
         rank = {time: (max(counts.values()), abs(time - 13 * 60)) for time, counts in left.items()}
         assert rank[minutes(asked[1])] == min(rank.values())
         believable = [place for place in options if options[place] > 0]
-        if believable and rng.random() < 0.9:
+        near_misses = [place for place in options if place not in believable and any(
+            game.count_journeys(story, [(minutes(asked[1]), place)], instant_change_at=station)
+            for station in game.change)]
+        if near_misses and rng.random() < 0.3:
+            answer = rng.choice(near_misses)
+        elif believable and rng.random() < 0.9:
             hint = " ".join(game.send("hint").split())
             answer = re.search(f"put you {PLACE}", hint)[1]
             assert answer in believable
@@ -249,7 +321,8 @@ def play_suspect(game, rng):
 
 
 def main():
-    cases = int(sys.argv[1]) if len(sys.argv) > 1 else 12
+    cases = int(sys.argv[1]) if len(sys.argv) > 1 else 20
+    seen = Counter()
     for role, play in [("detective", play_detective), ("suspect", play_suspect)]:
         broken = 0
         for number in range(1, cases + 1):
@@ -260,8 +333,11 @@ def main():
                 game.process.kill()
                 print(game.text)
                 raise
+            seen.update(phrase for phrase in MUST_SEE if game.find(re.escape(phrase)))
         print(f"as the {role}: {broken} of {cases} alibis were broken")
         assert 0 < broken < cases, "both verdicts should have been refereed"
+    print(dict(seen))
+    assert set(seen) == set(MUST_SEE), f"never came up: {set(MUST_SEE) - set(seen)}"
 
 
 main()
