@@ -24,6 +24,14 @@ test "a case's number decides its timetable" with scenarios {
   })
 }
 
+test "a random case is the one that its number gives" with scenarios {
+  with_game(() => {
+    printed = run_command("").stdout
+    (_, some(number)) = printed.cut_last(' ') else panic("the last word is the case's number")
+    expect run_command("--case {number.trim().trim_suffix(".")}").stdout == printed
+  })
+}
+
 test "a wrong option exits with 2" with scenarios {
   with_game(() => {
     expect run_command(each("--case 0", "--case x", "extra")).exit_code == 2
@@ -64,6 +72,23 @@ test "a refused command costs the detective nothing" with scenarios {
     expect after is some(rest)
       and rest.contains(reply)
       and rest.count("5 questions and 2 checks left") == 2
+  })
+}
+
+test "the detective gets what the rules promise, and no more" with scenarios {
+  with_game(() => {
+    spent = "ask 10; ask 11; ask 12; ask 13; ask 14; ask 15; check 2; check 3"
+    (typed, reply) = each(
+      ("ask 16", "There are no questions left."),
+      ("check 4", "There are no checks left."),
+      ("accuse 1 2 3 4", "The magistrate will hear three statements at most."),
+    )
+    played = as_detective("{spent}; {typed}")
+    expect ["may ask 6 times", "check 2 of the answers", "up to 3 statements"].all(
+      promise => played.contains(promise)
+    )
+    prompt = "Do you accuse, Inspector, or release?"
+    expect played.contains("{prompt} {reply} {prompt} The case is left open.")
   })
 }
 
