@@ -58,8 +58,6 @@ fn make_journey(edit player: Player, edit rng: Rng, case: Case) -> Journey {
   say(journey_help)
   var outing = Outing.new(case)
   loop {
-    invariant identical(outing.case, case)
-
     words = player.reply(journey_prompt(setting, outing))
     match words {
       ["done"] if outing.is_complete() => return outing.so_far

@@ -127,6 +127,8 @@ pub fn breaking_citation(inquiry: Inquiry) -> List<Int>? {
   }
 
   candidates = citations(inquiry.statements.size)
+
+  // A winning citation still wins when it's put in order, and then it's one of the candidates.
   prove every cited: List<Int> {
     if inquiry.is_broken_by(cited) {
       candidates.has(in_order(cited, inquiry.statements.size))
@@ -148,6 +150,7 @@ fn citations(count: Size) -> List<List<Int>> {
 
   var choices: List<List<Int>> = [[]]
   for at in 0..count {
+    // Every choice from the first `at` statements is there.
     invariant every cited: List<Int> {
       if cited.size <= max_cited { choices.has(in_order(cited, at)) }
     }

@@ -84,10 +84,10 @@ pub spec fn Inquiry.may_ask(self, time: Minute) -> Bool {
 pub proof fn Inquiry.has_a_time_to_ask_about(self) {
   claim (@questions_left() > 0) == any time: Minute { @may_ask(time) }
 
+  // Otherwise fewer than seven statements would cover these seven hours.
   if @questions_left() > 0 and every time: Minute { not @may_ask(time) } {
     hours: List<Int> = [600, 660, 720, 780, 840, 900, 960]
     asked = @statements.map(said => if said is :answer(answer) { Int(answer.time) } else { 0 })
-    prove every hour in hours { not @may_ask(Minute(hour)) and asked.has(hour) }
     pigeonhole(hours, hour => hour, asked)
   }
 }

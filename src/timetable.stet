@@ -85,6 +85,7 @@ pub fn Timetable.journeys_from(self, start: Station) -> List<Journey> {
       }
     }
 
+    // The longer journeys all end with this hop, and none of the earlier ones does.
     prove longer.all_distinct(journey => journey)
     prove not @hops[..at].has(hop)
     prove every journey in longer { not journey.ends_among(@hops[..at]) }
