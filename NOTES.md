@@ -42,8 +42,12 @@
 - The computer suspect never contradicts its own answers, and changes the rest of its story to fit a
   finding when it can. It prefers a journey on which one well-chosen check would catch it.
 - The computer detective asks five questions, checks, asks the sixth and checks again. It accuses as
-  soon as it can win, and never otherwise. Its "possible journeys" are those that fit every statement
-  and fact, and between equal questions it takes the one nearest 13:00.
+  soon as it can win, and never otherwise, citing as few statements as will do. Its "possible journeys"
+  are those that fit every statement and fact, and between equal questions it takes the one nearest
+  13:00.
 - If no journey fits all of the suspect's statements, the ending shows the innocent one that fits the
   most, and names those left out.
+- The ending lists the answers that were lies. If the alibi stands, it shows a journey that fits what
+  was cited, and names a shortest citation that would have won, if there is one. If it's broken, it
+  names the first station, if any, where an instant change of trains would have saved it.
 - `quit`, or the end of the input, leaves the case open without showing the ending, and exits with 0.

@@ -40,17 +40,34 @@ Proved:
 - An alibi is broken exactly when no timetabled journey fits the cited statements and the verified
   facts, counting the minutes needed to change trains.
 - Every verified fact is true, and an alibi is never broken unless a cited statement is a lie.
+- Checking a true answer confirms it, and checking a false one gives the true place half an hour
+  later. Nothing else that a duel puts in the public record comes from the real journey.
 - No inquiry has more than six answers or two checks, and no accusation cites more than three
-  statements.
-- Of the questions still open, the computer asks one whose worst answer leaves the fewest journeys
-  that fit the story. That no journey is counted twice is only tested.
+  statements. A question, check or accusation is refused only if it breaks the rules, and a refusal
+  changes nothing.
+- The real journey is a timetabled one that takes in the crime, whoever made it. While you make yours,
+  there's always a way to finish it, and a refused ride changes nothing.
+- The computer detective accuses whenever it can win, and never otherwise. Until then it asks five
+  questions, checks, asks the sixth and checks again. The game makes just the moves that it chose.
+- Of the questions still open, it asks one whose worst answer leaves the fewest journeys that fit the
+  story, with each journey counted once. Between equals, it takes one nearest 13:00.
+- The computer suspect never contradicts its own statements. A cover story is an innocent journey that
+  fits as many of the statements as any does, and then as many of the findings.
 
 Enforced by the compiler: the computer detective is given only the public record, which doesn't hold
 the true journey, and it can't read input or anything else outside it.
 
-Checked as each game starts, and proved to hold from then on: the case has a false itinerary that the
-timetable allows, and the real journey is a timetabled one that takes in the crime.
+Checked as each case is made, and proved to hold from then on: it has at least 40 false itineraries and
+40 guilty journeys, and the crime could be on any of the five hours. A railway that falls short is
+drawn again.
 
-Only tested: that a good case is always found, which fact a check turns up, how the computer lies and
-chooses its checks and accusation, reading commands, and all that's printed. test/referee.py plays
-whole games, and judges them again from the printed timetable alone.
+The proofs start from a command that's been read, and stop before anything is put into words. They say
+what's true if the game carries on, and not that it never crashes or hangs. So these are only tested:
+- that a good case is always found, and that its trains keep within the day and off the half hours
+- reading commands, and that the answer that's taken down is the one you typed
+- that a ride is accepted whenever you could catch it and still finish the journey
+- which answers the computer checks, which journey it plans, and how near the truth it keeps its lies
+- all that's printed, including the ending's lies, hour, missed citation and too-tight change
+
+test/referee.py plays whole games in both parts, making the secret journey a train at a time. It judges
+the rides, questions, findings, verdicts and endings again from the printed timetable alone.
