@@ -136,6 +136,14 @@ test "a refused ride or answer is explained, and asked for again" with scenarios
   })
 }
 
+test "an answer about a train isn't taken down as a station" with scenarios {
+  with_game(() => {
+    typed = each("I was on a train", "on the train to Cromley")
+    played = as_suspect("{morning_crime}; {typed}")
+    expect not played.contains(`2. "At`) and played.count("Where were you at 15:00?") == 2
+  })
+}
+
 // What the Inspector asked, and which statements the constable was sent to check.
 fn moves(played: Str) -> List<Text> {
   played.split('"')
