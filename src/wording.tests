@@ -14,3 +14,47 @@ test "a ride is a train and where to get off" {
   expect ride(railway, typed(each("12 b", "take the 12 to barrow"))) == (12, barrow)
   expect ride(railway, typed(each("12", "b 12", "12 z", "12 b c"))) is none
 }
+
+// A reply may be refused, since it's asked for again, but it mustn't be read as something else.
+// These make up sentences whose meaning is known, and name each station in every way.
+fn any_name() -> Text {
+  each("a", "ash", "ashby", "b", "barrow", "c", "d", "e", "frome")
+}
+
+fn station_named(name: Str) -> Station { Station(Int(name[0] - 'a')) }
+
+test "someone who says that they were at a station is taken at their word" {
+  name = any_name()
+  said = typed("{each("", "i was")} {each("", "at", "in")} {name}")
+  expect place(small_setting().railway, said) == :station(station_named(name))
+}
+
+test "someone who says which train they were on is taken at their word" {
+  train = each("12", "the 12", "train 12", "the 12 train")
+  said = typed("{each("", "i was")} {each("", "on", "in", "aboard")} {train}")
+  expect place(small_setting().railway, said) == :train(12)
+}
+
+test "someone who says that they were travelling isn't put at a station" {
+  name = any_name()
+  travel = each(
+    "on {name} train",
+    "in the {name} train",
+    "aboard {name}",
+    "train {name}",
+    "to {name}",
+    "on the train to {name}",
+    "in the train at {name}",
+    "on the train from {name}",
+    "take the train to {name}",
+  )
+  expect place(small_setting().railway, typed("{each("", "i was")} {travel}")) is none
+}
+
+test "a ride ends only where the player asked to go" {
+  railway = small_setting().railway
+  name = any_name()
+  boarding = "{each("", "take", "i take")} {each("12", "the 12", "train 12", "the 12 train")}"
+  expect ride(railway, typed("{boarding} {each("", "to")} {name}")) == (12, station_named(name))
+  expect ride(railway, typed("{boarding} {each("at", "in", "from")} {name}")) is none
+}
