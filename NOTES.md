@@ -38,6 +38,9 @@
 - A command that's refused costs nothing. A statement that's cited twice counts once.
 - The suspect can't take a ride that puts the crime or the arrest out of reach, or claim a train that
   wasn't running at the time. Any other impossible answer is taken down.
+- An answer or a ride can be a short sentence, such as "I was on train 12" or "take the 12 to Barrow".
+  One that doesn't plainly name a place, such as "on a train" or "on the train to Barrow", is asked for
+  again.
 - The secret journey ends without `done` after `auto`, or when there's no further train to take.
 - The computer suspect never contradicts its own answers, and changes the rest of its story to fit a
   finding when it can. It prefers a journey on which one well-chosen check would catch it.

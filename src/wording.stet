@@ -2,7 +2,15 @@
 import ./railway { Railway }
 import ./timetable { Place, Station, TrainNumber }
 
-const fillers: List<Text> = ["i", "was", "at", "in", "on", "aboard", "the", "take", "train", "to"]
+// The words that each kind of reply may be padded with. They aren't shared, since "on the train to
+// Barrow" doesn't mean "at Barrow", and the "a" of "on a train" isn't a station's initial.
+const around_a_station: List<Text> = ["i", "was", "at", "in"]
+const around_a_train: List<Text> = ["i", "was", "in", "on", "aboard", "the", "train"]
+const around_a_ride: List<Text> = ["i", "take", "the", "train", "to"]
+
+fn without(words: [Text], padding: [Text]) -> List<Text> {
+  words.filter(word => not padding.has(word))
+}
 
 // Any start of a station's name will do, since each has its own initial.
 fn station(railway: Railway, word: Str) -> Station? {
@@ -13,12 +21,16 @@ fn train(word: Str) -> TrainNumber? { TrainNumber.of(try word.to_int()) }
 
 // Reads "barrow", "b", "12" or "i was on train 12".
 pub fn place(railway: Railway, words: [Text]) -> Place? {
-  [word] = words.filter(word => not fillers.has(word)) else return none
-  if train(word) is some(number) { :train(number) } else { :station(try station(railway, word)) }
+  if without(words, around_a_train) is [word] and train(word) is some(number) {
+    return :train(number)
+  }
+
+  [name] = without(words, around_a_station) else return none
+  :station(try station(railway, name))
 }
 
 // Reads "12 b" or "take train 12 to barrow".
 pub fn ride(railway: Railway, words: [Text]) -> (TrainNumber, Station)? {
-  [number, destination] = words.filter(word => not fillers.has(word)) else return none
+  [number, destination] = without(words, around_a_ride) else return none
   (try train(number), try station(railway, destination))
 }
