@@ -144,6 +144,15 @@ test "an answer about a train isn't taken down as a station" with scenarios {
   })
 }
 
+test "the hint owns up when no journey fits the story" with scenarios {
+  with_game(() => {
+    // It takes all four statements to show that this story is impossible, so the questions go on.
+    played = transcript("--case 57 --as suspect", "auto; 10; b; f; hint")
+    expect not played.contains("You could say that you made this journey")
+    expect played.contains("This one leaves out statement 4:")
+  })
+}
+
 // What the Inspector asked, and which statements the constable was sent to check.
 fn moves(played: Str) -> List<Text> {
   played.split('"')
