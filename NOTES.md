@@ -42,6 +42,8 @@
   One that doesn't plainly name a place, such as "on a train" or "on the train to Barrow", is asked for
   again.
 - The secret journey ends without `done` after `auto`, or when there's no further train to take.
+- If no journey fits all that's been said and verified, `hint` says so, shows the innocent one that
+  comes nearest, and names the statements and sightings that it leaves out.
 - The computer suspect never contradicts its own answers, and changes the rest of its story to fit a
   finding when it can. It prefers a journey on which one well-chosen check would catch it.
 - The computer detective asks five questions, checks, asks the sixth and checks again. It accuses as

@@ -4,7 +4,7 @@ import ./detective
 import ./duel { Ending }
 import ./inquiry { Inquiry, Whereabouts }
 import ./mystery { Case, Setting, crime_hours }
-import ./narration { listed }
+import ./narration { statements_listed }
 import ./railway { Railway }
 import ./railway_text { itinerary }
 import ./suspect
@@ -64,37 +64,29 @@ fn defence(ending: Ending, rebuttal: Journey, story: Journey) -> Text {
   if ending.cited.is_empty() {
     rows.push("No accusation is made, and the suspect catches the evening train.")
   } else if inquiry.fits(story, ending.cited.map(number => inquiry.statements[number - 1])) {
-    rows.push("The suspect's story fits {statements(ending.cited)} and every verified fact.")
+    rows.push("The suspect's story fits {statements_listed(ending.cited)} and every verified fact.")
   } else {
     rows.push(
-      "The defence shows that this fits {statements(ending.cited)} and every verified fact:"
+      "The defence shows that this fits {statements_listed(ending.cited)} and every verified fact:"
     )
     rows.push(itinerary(inquiry.case.setting.railway, rebuttal))
   }
 
   if detective.breaking_citation(inquiry) is some(missed) {
-    rows.push("Citing {statements(missed)} would have broken the alibi.")
+    rows.push("Citing {statements_listed(missed)} would have broken the alibi.")
   }
 
   rows.join("\n")
 }
 
-// As in "statements 1, 2 and 4".
-fn statements(numbers: [Int]) -> Text {
-  noun = if numbers.size == 1 { "statement" } else { "statements" }
-  "{noun} {listed(numbers.sorted().map(number => "{number}"), "and")}"
-}
-
 fn claimed(inquiry: Inquiry, story: Journey) -> Text {
   setting = inquiry.case.setting
   var rows: List<Text> = ["THE SUSPECT'S STORY", itinerary(setting.railway, story)]
-  var left_out = List<Int>()
-  for at, statement in inquiry.statements {
-    if not statement.fits(setting, story) { left_out.push(at + 1) }
-  }
-
+  left_out = inquiry.statements_against(story)
   if not left_out.is_empty() {
-    rows.push("No journey fits all that was said. This one leaves out {statements(left_out)}.")
+    rows.push(
+      "No journey fits all that was said. This one leaves out {statements_listed(left_out)}."
+    )
   }
 
   rows.join("\n")

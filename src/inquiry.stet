@@ -165,6 +165,16 @@ pub fn Inquiry.fits(self, journey: Journey, statements: [Statement]) -> Bool {
     and statements.all(statement => statement.fits(@case.setting, journey))
 }
 
+// The numbers of the statements that the journey doesn't fit.
+pub fn Inquiry.statements_against(self, journey: Journey) -> List<Int> {
+  var numbers = List<Int>()
+  for at, statement in @statements {
+    if not statement.fits(@case.setting, journey) { numbers.push(at + 1) }
+  }
+
+  numbers
+}
+
 pub fn Inquiry.journeys_fitting(self, statements: [Statement]) -> List<Journey> {
   claim every journey: Journey {
     result.has(journey) == (@case.setting.is_possible(journey) and @fits(journey, statements))

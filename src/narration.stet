@@ -10,6 +10,12 @@ pub fn listed(items: [Text], conjunction: Str) -> Text {
   "{items[..items.size - 1].join(", ")} {conjunction} {items[items.size - 1]}"
 }
 
+// As in "statements 1, 2 and 4".
+pub fn statements_listed(numbers: [Int]) -> Text {
+  noun = if numbers.size == 1 { "statement" } else { "statements" }
+  "{noun} {listed(numbers.sorted().map(number => "{number}"), "and")}"
+}
+
 pub fn crime_hours_listed() -> Text { listed(crime_hours.map(clock.format), "or") }
 
 pub fn briefing(setting: Setting) -> Text {
