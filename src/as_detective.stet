@@ -53,6 +53,11 @@ fn prompt(inquiry: Inquiry) -> Text {
 
 // Returns the ending, if the command closes the case.
 fn obey(edit duel: Duel, truth: Journey, words: [Text]) -> Ending? {
+  // What's taken down is the answer that the suspect gave, with the whole record in view.
+  claim before Duel.record_answer(now, answer) {
+    answer == suspect.answer(now.inquiry, truth, answer.time)
+  }
+
   match words {
     ["ask", word] => {
       time = clock.parse(word) else fail Refusal.bad_time
