@@ -11,7 +11,13 @@
 - **What is a believable false itinerary?** Here it's a timetabled journey that fits the opening
   facts, and isn't at the scene on any of those five hours. It needn't survive every check.
 - **How many statements may be cited?** Three, in one accusation. With no limit, citing everything
-  would always be best, and the detective would never have to read the timetable.
+  would always be best, and the detective would never have to read the timetable. The price is that an
+  impossible story can need four, and then can't be accused until more is said or found. As the
+  suspect in case 57, `auto`, `10`, `b` and `f` give one.
+- **Must the detective always be able to win?** Not here. The computer suspect only prefers a journey
+  that a check could catch, and in about one case in 5,000 it settles for one that none can, such as
+  case 1646. The alternative is to have it look further, and to draw the case again if that fails,
+  which would change what a few case numbers give.
 
 ## Rules that must always hold
 

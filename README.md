@@ -30,7 +30,8 @@ that question and that check give you enough to accuse:
 
 **As the suspect,** first make your journey: `11 A` takes train 11 to the station that begins with A,
 and there are `undo`, `auto` and `done`. Then answer each question with a station's letter or a train's
-number. `hint` shows a false itinerary that you could keep to. Keep your story close to the truth.
+number. `hint` shows a false itinerary that you could keep to, or warns you that there's none left.
+Keep your story close to the truth.
 
 `timetable`, `rules`, `notes`, `help` and `quit` work throughout a game.
 
@@ -64,10 +65,10 @@ drawn again.
 The proofs start from a command that's been read, and stop before anything is put into words. They say
 what's true if the game carries on, and not that it never crashes or hangs. So these are only tested:
 - that a good case is always found, and that its trains keep within the day and off the half hours
-- reading commands, and that the answer that's taken down is the one you typed
+- reading commands, and that the game acts on the very time, statements, ride or answer that you typed
 - that a ride is accepted whenever you could catch it and still finish the journey
 - which answers the computer checks, which journey it plans, and how near the truth it keeps its lies
-- all that's printed, including the ending's lies, hour, missed citation and too-tight change
+- all that's printed, including hints and the ending's lies, hour, missed citation and too-tight change
 
 test/referee.py plays whole games in both parts, making the secret journey a train at a time. It judges
 the rides, questions, findings, verdicts and endings again from the printed timetable alone.
