@@ -2,22 +2,12 @@
 
 ## Open questions about the spec
 
-- **What does verifying a false answer show?** If it showed "that's a lie", the lie alone would break
-  the alibi and no train would matter. So a true answer becomes a verified fact, while a false one
-  finds no witness, which proves nothing. The constable then turns up where the suspect really was
-  half an hour later, and that is the verified fact.
-- **Does the detective know when the crime happened?** Only that it was on one of five hours. If the
-  hour were known, there would be just one answer worth verifying.
-- **What is a believable false itinerary?** Here it's a timetabled journey that fits the opening
-  facts, and isn't at the scene on any of those five hours. It needn't survive every check.
-- **How many statements may be cited?** Three, in one accusation. With no limit, citing everything
-  would always be best, and the detective would never have to read the timetable. The price is that an
-  impossible story can need four, and then can't be accused until more is said or found. As the
-  suspect in case 57, `auto`, `10`, `b` and `f` give one.
-- **Must the detective always be able to win?** Not here. The computer suspect only prefers a journey
-  that a check could catch, and in about one case in 5,000 it settles for one that none can, such as
-  case 1646. The alternative is to have it look further, and to draw the case again if that fails,
-  which would change what a few case numbers give.
+- **Was there a sixth open question?** The Sergeant's ticket settles six as the game plays today, and
+  these notes had five. Those five are now among the rules below.
+- **How does the summing-up name an earlier clue that's on a train?** No case shows it. Here it's
+  "After being on train 34 at 12:30", without the stations on either side, as in the first reason.
+- **Does `routes` begin with `route`?** Not here. It's the first word that counts, so `routes` and
+  `theorys` get what any unknown word does.
 
 ## Rules that must always hold
 
@@ -29,9 +19,18 @@
 5. The suspect's real journey is one that the timetable allows, and it takes in the crime.
 6. The detective gets no more questions, checks or citations than the briefing says.
 7. The computer asks the question whose worst answer leaves the fewest possible journeys.
+8. The Sergeant knows only what's in my notes, yet never rules out the real hour, nor says that it
+   needs more lies than were told.
+9. Every journey shown can be made, counting changes, and nothing beats one that's called the quickest.
+10. Every broken alibi gets a summing-up that's true.
+11. Asking the Sergeant costs nothing, and the game goes on just as if I hadn't asked.
 
 ## Other rules that a player would notice
 
+- A believable false itinerary is a timetabled journey that fits the opening facts, and isn't at the
+  scene on any of the five hours. It needn't survive every check.
+- An impossible story can take four statements to show, and then can't be accused until more is said
+  or found. As the suspect in case 57, `auto`, `10`, `b` and `f` give one.
 - The day runs from 09:00 to 17:00. Where the suspect was at those two times is verified from the
   start. Questions are about the hours and half hours in between, once each.
 - No train calls on the hour or the half hour, so an answer is clearly a station or a train.
@@ -62,3 +61,30 @@
   was cited, and names a shortest citation that would have won, if there is one. If it's broken, it
   names the first station, if any, where an instant change of trains would have saved it.
 - `quit`, or the end of the input, leaves the case open without showing the ending, and exits with 0.
+
+### The Sergeant
+
+- `route` works at every prompt, and uses only the timetable. Its time is an hour or a half hour from
+  09:00 to 16:30, and its first train needs no change.
+- A route from a running train is shown from the station that the train last left, and changing from it
+  takes the usual minutes. A route to that same station has to ride on and come back.
+- A route from a station to itself is refused, as is any other line whose first word is `route`.
+- A theory for an hour is a timetabled journey that's at the scene then, fits every verified fact, and
+  makes false each answer that found no witness. Its lies are the answers that it doesn't fit, and never
+  the denial.
+- The Sergeant gives the theory with the fewest lies. Between equally few, it's the one with the lowest
+  first number, then the lowest second, and so on. An hour with no theory is ruled out.
+- `theories` and `theory` are for the detective only, and still work when the questions and checks are
+  spent. Any other line whose first word is `theory` is refused.
+- In either part, a broken alibi is summed up just before the suspect's story. The clues are the cited
+  answers and the verified facts, including 09:00 and 17:00. The reason is the first that applies:
+  1. An answer and a fact give two places at one time. The earliest such pair is named, answer first.
+  2. In order of time, a clue can't be reached by any journey that keeps to all the earlier ones, the
+     denial aside. For the first such, it names the clue before, the station to reach and the deadline.
+     For a clue on a train, that's the station that it last left, and its departure less the minutes to
+     change there. It shows the journey from 09:00 that keeps to the earlier clues and gets there
+     soonest, and how late that is, or says that none could. A visit that has to be left again to keep
+     to an earlier clue isn't getting there.
+  3. The denial fails. It names the fewest hours such that every journey that fits the clues is at the
+     scene on one of them, and the earliest between equals.
+- Where journeys tie for a route, a theory or a summing-up, one with the fewest trains is shown.
