@@ -41,7 +41,7 @@ pub fn place(railway: Railway, seen: Whereabouts) -> Text {
   match seen.place {
     :station(station) => "at {railway.name(station)}"
     :train(train) => {
-      hop = railway.timetable.hops_under_way(seen.time).first_where(hop => hop.train == train)
+      hop = railway.timetable.hop_under_way(train, seen.time)
         else panic("only a train that's running can be named")
       "on train {train}, between {railway.name(hop.from)} and {railway.name(hop.to)}"
     }

@@ -1,7 +1,7 @@
 // The player's real journey while it's being made, a train at a time. It refuses any ride that
 // would put the crime or the arrest out of reach, so the player can't get stranded.
 import random { Rng }
-import ./clock { Minute, day_starts }
+import ./clock { Minute }
 import ./mystery { Case }
 import ./timetable { Hop, Journey, Station, TrainNumber }
 
@@ -20,8 +20,8 @@ pub fn Outing.new(case: Case) -> Outing {
   Outing { so_far: Journey { start: case.setting.home }, case, guilty: case.guilty_journeys() }
 }
 
-pub fn Outing.station(self) -> Station { @so_far.hops.last()?.to else @so_far.start }
-pub fn Outing.time(self) -> Minute { @so_far.hops.last()?.arrives else day_starts }
+pub fn Outing.station(self) -> Station { @so_far.last_station() }
+pub fn Outing.time(self) -> Minute { @so_far.arrival() }
 
 // Whether the suspect could stay here for the rest of the day, with the crime done.
 pub fn Outing.is_complete(self) -> Bool {

@@ -1,5 +1,5 @@
 // What the trains make possible. Every other rule of the game rests on `Timetable.allows`.
-import ./clock { Minute }
+import ./clock { Minute, day_starts }
 
 pub const station_count = 6
 
@@ -35,6 +35,11 @@ pub fn Timetable.new(change_minutes: [Minute; station_count], hops: [Hop]) -> Ti
 
 pub fn Timetable.hops_under_way(self, time: Minute) -> List<Hop> {
   @hops.filter(hop => hop.departs < time < hop.arrives)
+}
+
+// The stretch that this train is on, if it's running.
+pub fn Timetable.hop_under_way(self, train: TrainNumber, time: Minute) -> Hop? {
+  @hops_under_way(time).first_where(hop => hop.train == train)
 }
 
 // Whether a traveller could really make this journey. It's worded apart from the code below.
@@ -122,6 +127,12 @@ proof fn Timetable.extends_an_earlier_journey(self, journey: Journey, at: Int) {
   claim @can_catch(journey.before_last(), @hops[at])
   claim journey.hops == journey.before_last().hops + [@hops[at]]
 }
+
+pub fn Journey.last_station(self) -> Station { @hops.last()?.to else @start }
+pub fn Journey.arrival(self) -> Minute { @hops.last()?.arrives else day_starts }
+
+// Staying aboard through a station is one train.
+pub fn Journey.train_count(self) -> Int { @hops.chunks_by(hop => hop.train).size }
 
 // In the minute that a train calls, its passengers count as being at that station.
 pub fn Journey.place_at(self, time: Minute) -> Place {
