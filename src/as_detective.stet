@@ -16,6 +16,8 @@ const help = """
     accuse 1 3   cite statements 1 and 3, and end the case
     release      let the suspect go, and end the case
     notes, timetable, rules, help, quit
+  Free at any time:
+    route B 12:30 E   the quickest way to E, from B or from a train at 12:30
   """
 
 type NotUnderstood {}

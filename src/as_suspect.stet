@@ -20,6 +20,8 @@ const journey_help = """
     auto    have the rest of the journey made for you
     done    stay where you are until you're arrested
     notes, timetable, rules, help, quit
+  Free at any time:
+    route B 12:30 E   the quickest way to E, from B or from a train at 12:30
   """
 
 const answer_help = """
@@ -28,6 +30,8 @@ const answer_help = """
     12      "I was on train 12"
     hint    see a false itinerary that you could keep to
     notes, timetable, rules, help, quit
+  Free at any time:
+    route B 12:30 E   the quickest way to E, from B or from a train at 12:30
   """
 
 pub fn play(edit player: Player, edit rng: Rng, take case: Case) -> Ending {

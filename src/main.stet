@@ -36,7 +36,8 @@ fn play(number: CaseNumber, role: Role?) {
   say(timetable)
   say(narration.briefing(case.setting))
 
-  var player = Player.new([("timetable", timetable), ("rules", narration.rules())])
+  var player =
+    Player.new([("timetable", timetable), ("rules", narration.rules())], case.setting.railway)
   ending = match role else choose_role(edit player) {
     :suspect => as_suspect.play(edit player, edit rng, case)
     :detective => as_detective.play(edit player, edit rng, case)

@@ -170,6 +170,84 @@ test "until the constable reports, the detective's moves don't depend on the rea
   })
 }
 
+// Like `transcript`, but it keeps the lines as they were printed.
+fn printed(arguments: Str, typed: Str) -> Text {
+  outcome = run_command(arguments, input: typed.replace("; ", "\n") + "\n")
+  expect outcome.exit_code == 0 and outcome.stderr == ""
+  outcome.stdout
+}
+
+fn has_paragraph(output: Str, paragraph: Str) -> Bool { output.contains("\n\n{paragraph}\n\n") }
+
+test "a route can be asked for before a part is chosen" with scenarios {
+  with_game(() => {
+    expect has_paragraph(printed("--case 2", "route e 10:30 a"), """
+      Will you play the suspect or the detective?
+
+      The quickest way to Amberly:
+        train 13  11:53 Embley   -> 12:27 Amberly
+
+      Will you play the suspect or the detective?
+      """)
+  })
+}
+
+test "a route from a train is shown from the station that it last left" with scenarios {
+  with_game(() => {
+    played = printed(
+      "--case 2 --as {each("suspect", "detective")}",
+      "route 11 10:30 Bex; route 11 1030 a; route farleigh 16 a",
+    )
+    expect has_paragraph(played, """
+      The quickest way to Bexhall:
+        train 11  10:25 Cromley  -> 10:45 Amberly
+        train 25  12:15 Amberly  -> 12:31 Bexhall
+      """)
+    expect has_paragraph(played, """
+      The quickest way to Amberly:
+        train 11  10:25 Cromley  -> 10:45 Amberly
+      """)
+    expect has_paragraph(played, "No trains could get there that day.")
+  })
+}
+
+test "the suspect can ask for a route in place of an answer" with scenarios {
+  with_game(() => {
+    played = printed("--case 269 --as suspect", "20 e; 34 f; done; route d 15:00 a")
+    expect has_paragraph(played, """
+      The quickest way to Axford:
+        train 29  15:35 Drayton  -> 15:53 Calder
+        train 19  15:57 Calder   -> 16:35 Axford
+
+      "Where were you at 13:00?"
+      (Really, you were at Flixby.)
+      """)
+  })
+}
+
+test "any other line that begins with route is refused" with scenarios {
+  with_game(() => {
+    rest = each("e 10:15 a", "11 12:00 a", "e 10:30 embley", "c 17:00 a", "")
+    expect has_paragraph(printed("--case 2 --as suspect", "route {rest}"), """
+      Give a station or a running train, an hour or half hour, and another station,
+      as in: route B 12:30 E
+      """)
+  })
+}
+
+test "both of the suspect's lists of commands offer routes" with scenarios {
+  with_game(() => {
+    expect printed("--case 2 --as suspect", "auto").count(
+      """
+          notes, timetable, rules, help, quit
+        Free at any time:
+          route B 12:30 E   the quickest way to E, from B or from a train at 12:30
+        """
+        + "\n\n"
+    ) == 2
+  })
+}
+
 table Typed | line: Str {
   suspect   | "suspect"
   detective | "detective"
@@ -186,6 +264,7 @@ table Typed | line: Str {
   ask_late  | "ask 16:30"
   check     | "check 2"
   accuse    | "accuse 2 1"
+  route     | "route 11 10:30 c"
 }
 
 test "any commands, in any order, lead to an ending or an open case" (

@@ -1,6 +1,8 @@
 // The person at the terminal. Everything is read and printed in whole lines.
 import io
 import unicode/wrapping
+import ./railway { Railway }
+import ./sergeant
 
 const page_width = 79
 
@@ -8,10 +10,11 @@ const page_width = 79
 pub type Left {}
 
 // `pages` holds what can be called up at any prompt, such as the timetable, by its command.
-pub unique type Player { input: io.Reader, pages: Map<Text, Text> }
+// Routes on `railway` can be asked for at any prompt too, so the game never hears of them.
+pub unique type Player { input: io.Reader, pages: Map<Text, Text>, railway: Railway }
 
-pub fn Player.new(pages: [(Text, Text)]) -> Player {
-  Player { input: io.stdin(), pages: Map.of_pairs(pages) }
+pub fn Player.new(pages: [(Text, Text)], take railway: Railway) -> Player {
+  Player { input: io.stdin(), pages: Map.of_pairs(pages), railway }
 }
 
 // Prints the prompt, and returns the words of the reply in lower case. There's at least one.
@@ -23,6 +26,8 @@ pub fn Player.reply(edit self, prompt: Str) -> List<Text> {
     if words == ["quit"] { fail Left {} }
     if words is [word] and @pages.get(word) is some(page) {
       say(page)
+    } else if words is ["route", ..] {
+      say(sergeant.route_reply(@railway, words[1..]))
     } else if not words.is_empty() {
       return words
     }

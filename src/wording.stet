@@ -1,5 +1,7 @@
-// Reads stations, trains and places from what the player types.
+// Reads stations, trains, places and routes from what the player types.
+import ./clock { day_ends, day_starts, half_hour }
 import ./railway { Railway }
+import ./route { Origin }
 import ./timetable { Place, Station, TrainNumber }
 
 // The words that each kind of reply may be padded with. They aren't shared, since "on the train to
@@ -33,4 +35,19 @@ pub fn place(railway: Railway, words: [Text]) -> Place? {
 pub fn ride(railway: Railway, words: [Text]) -> (TrainNumber, Station)? {
   [number, destination] = without(words, around_a_ride) else return none
   (try train(number), try station(railway, destination))
+}
+
+// Reads "b 12:30 e", or "12 12:30 e" if train 12 is running then.
+pub fn route_ends(railway: Railway, words: [Text]) -> (Origin, Station)? {
+  [from, when, to] = words else return none
+  time = try clock.parse(when)
+  if not (day_starts <= time < day_ends) or time % half_hour != 0 { return none }
+  destination = try station(railway, to)
+  if train(from) is some(number) {
+    return (:aboard(try railway.timetable.hop_under_way(number, time)), destination)
+  }
+
+  start = try station(railway, from)
+  if start == destination { return none }
+  (:waiting(start, time), destination)
 }

@@ -1,4 +1,4 @@
-import ./samples { barrow, small_setting }
+import ./samples { ashby, at, barrow, calder, small_setting }
 
 fn typed(line: Str) -> List<Text> { line.words().map(word => Text(word)) }
 
@@ -13,6 +13,30 @@ test "a ride is a train and where to get off" {
   railway = small_setting().railway
   expect ride(railway, typed(each("12 b", "take the 12 to barrow"))) == (12, barrow)
   expect ride(railway, typed(each("12", "b 12", "12 z", "12 b c"))) is none
+}
+
+test "a route is from a station, on an hour or a half hour, to another" {
+  railway = small_setting().railway
+  (when, time) = each(("9", "09:00"), ("12.30", "12:30"), ("1630", "16:30"))
+  expect route_ends(railway, typed("{each("a", "ashby")} {when} cal"))
+    == (:waiting(ashby, at(time)), calder)
+}
+
+test "a route from a running train may go to any station" {
+  railway = small_setting().railway
+  hop = railway.timetable.hop_under_way(12, at("12:00")) else panic("it's running")
+  expect route_ends(railway, typed("12 12 b")) == (:aboard(hop), barrow)
+}
+
+test "what isn't a route" {
+  wrong_words =
+    each("", "a 12", "a 12 b c", "a 12 to b", "at a 12 b", "z 12 b", "a 12 z", "a 12 12")
+  expect route_ends(small_setting().railway, typed(wrong_words)) is none
+}
+
+test "a route is refused at a wrong time, from a train that isn't running, or to where it starts" {
+  line = each("a 8:30 b", "a 17 b", "a 12:15 b", "12 11:50 c", "12 13 c", "99 12 c", "b 12 barrow")
+  expect route_ends(small_setting().railway, typed(line)) is none
 }
 
 // A reply may be refused, since it's asked for again, but it mustn't be read as something else.
