@@ -150,6 +150,11 @@ pub fn Inquiry.record_finding(edit self, finding: Finding) {
   @findings.push(finding)
 }
 
+// Whether the constable confirmed the answer, and didn't come back with no witness.
+pub fn Inquiry.is_confirmation(self, finding: Finding) -> Bool {
+  @statements[finding.checked - 1] == :answer(finding.fact)
+}
+
 // Whether the journey fits everything that the constable has verified, and these statements.
 pub fn Inquiry.fits(self, journey: Journey, statements: [Statement]) -> Bool {
   claim result
@@ -173,6 +178,11 @@ pub fn Inquiry.statements_against(self, journey: Journey) -> List<Int> {
   }
 
   numbers
+}
+
+// The same, but never counting the denial.
+pub fn Inquiry.answers_against(self, journey: Journey) -> List<Int> {
+  @statements_against(journey).filter(number => number != 1)
 }
 
 pub fn Inquiry.journeys_fitting(self, statements: [Statement]) -> List<Journey> {

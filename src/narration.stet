@@ -63,15 +63,11 @@ pub fn latest_statement(inquiry: Inquiry) -> Text {
   numbered_statement(inquiry, inquiry.statements.size)
 }
 
-fn is_confirmation(inquiry: Inquiry, finding: Finding) -> Bool {
-  inquiry.statements[finding.checked - 1] == :answer(finding.fact)
-}
-
 pub fn constables_report(inquiry: Inquiry, finding: Finding) -> Text {
   witness = if finding.fact.place is :train(_) { "a guard" } else { "a porter" }
   sighting = "{witness} saw the suspect at {clock.format(finding.fact.time)} "
     + place(inquiry.case.setting.railway, finding.fact)
-  if is_confirmation(inquiry, finding) {
+  if inquiry.is_confirmation(finding) {
     "The constable confirms statement {finding.checked}: {sighting}."
   } else {
     "The constable finds no witness for statement {finding.checked}. But {sighting}."
@@ -99,7 +95,7 @@ pub fn notebook(inquiry: Inquiry) -> Text {
   var rows: List<Text> = [briefing(inquiry.case.setting), "", "Statements"]
   for number in 1..=inquiry.statements.size {
     outcome = match inquiry.findings.first_where(finding => finding.checked == number) {
-      some(finding) => if is_confirmation(inquiry, finding) {
+      some(finding) => if inquiry.is_confirmation(finding) {
         " (confirmed)"
       } else {
         " (no witness)"
