@@ -6,6 +6,7 @@ import ./inquiry { Inquiry, Refusal }
 import ./mystery { Case }
 import ./narration
 import ./player { Player, say }
+import ./sergeant
 import ./suspect
 import ./timetable { Journey }
 
@@ -18,6 +19,8 @@ const help = """
     notes, timetable, rules, help, quit
   Free at any time:
     route B 12:30 E   the quickest way to E, from B or from a train at 12:30
+    theories          which answers would be lies, for each hour of the crime
+    theory 12:00      a journey that would commit the crime at 12:00
   """
 
 type NotUnderstood {}
@@ -73,6 +76,8 @@ fn obey(edit duel: Duel, truth: Journey, words: [Text]) -> Ending? {
     ["accuse", _, ..] => return duel.accuse(Set.of(words[1..].map(statement_number)).keys())
     ["release"] => return duel.release()
     ["notes"] => say(narration.notebook(duel.inquiry))
+    ["theories"] => say(sergeant.theories(duel.inquiry))
+    ["theory", ..] => say(sergeant.theory_reply(duel.inquiry, words[1..]))
     else => fail NotUnderstood {}
   }
 

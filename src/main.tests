@@ -248,6 +248,91 @@ test "both of the suspect's lists of commands offer routes" with scenarios {
   })
 }
 
+test "the detective's commands offer routes and theories" with scenarios {
+  with_game(() => {
+    expect printed("--case 2 --as detective", "").contains("""
+        notes, timetable, rules, help, quit
+      Free at any time:
+        route B 12:30 E   the quickest way to E, from B or from a train at 12:30
+        theories          which answers would be lies, for each hour of the crime
+        theory 12:00      a journey that would commit the crime at 12:00
+      """)
+  })
+}
+
+test "the theories name the lies that each hour needs" with scenarios {
+  with_game(() => {
+    asked = "ask 10:30; ask 11:30; ask 12:30; ask 13:30; ask 14:30"
+    played = printed("--case 2 --as detective", "theories; {asked}; theories; theory 13")
+    expect has_paragraph(played, """
+      The Sergeant's theories
+        11:00: no answer need be a lie
+        12:00: no answer need be a lie
+        13:00: no answer need be a lie
+        14:00: no answer need be a lie
+        15:00: no answer need be a lie
+      """)
+    expect has_paragraph(played, """
+      The Sergeant's theories
+        11:00: statements 2 and 3 would be lies
+        12:00: statements 2, 3, 4 and 5 would be lies
+        13:00: statements 4 and 5 would be lies
+        14:00: statement 6 would be a lie
+        15:00: statement 6 would be a lie
+      """)
+    expect has_paragraph(played, """
+      13:00: statements 4 and 5 would be lies
+        train 13  11:53 Embley   -> 12:27 Amberly
+        train 27  13:50 Amberly  -> 14:22 Cromley
+      """)
+  })
+}
+
+test "the constable's findings rule hours out" with scenarios {
+  with_game(() => {
+    checked = "ask 13:00; ask 14:00; check 2; check 3"
+    played = printed("--case 16 --as detective", "{checked}; theories; theory 11:00; theory 14:00")
+    expect has_paragraph(played, """
+      The Sergeant's theories
+        11:00: statement 2 would be a lie
+        12:00: statement 2 would be a lie
+        13:00: statement 2 would be a lie
+        14:00: ruled out
+        15:00: ruled out
+      """)
+    expect has_paragraph(played, """
+      11:00: statement 2 would be a lie
+        train 11  09:42 Flixby   -> 09:57 Elmsea
+        train 15  13:06 Elmsea   -> 13:20 Chilham
+        train 26  13:55 Chilham  -> 14:35 Ashby
+      """)
+    expect has_paragraph(played, "14:00: ruled out")
+  })
+}
+
+test "any other line that begins with theory is refused" with scenarios {
+  with_game(() => {
+    played = printed("--case 2 --as detective", "theory {each("12:30", "", "10", "16", "12 13")}")
+    expect has_paragraph(played, "The crime was at 11:00, 12:00, 13:00, 14:00 or 15:00.")
+  })
+}
+
+test "theories still work when the questions and checks are spent" with scenarios {
+  with_game(() => {
+    spent = "ask 10; ask 11; ask 12; ask 13; ask 14; ask 15; check 2; check 3"
+    played = as_detective("{spent}; theories; theory 11")
+    expect played.contains("or release? The Sergeant's theories 11:00: statement")
+    expect played.contains("or release? 11:00: statement")
+  })
+}
+
+test "the suspect gets no theories" with scenarios {
+  with_game(() => {
+    (before, typed) = (each("", "auto; "), each("theories", "theory 12", "theory"))
+    expect as_suspect("{before}{typed}") == as_suspect("{before}help")
+  })
+}
+
 table Typed | line: Str {
   suspect   | "suspect"
   detective | "detective"
@@ -265,6 +350,8 @@ table Typed | line: Str {
   check     | "check 2"
   accuse    | "accuse 2 1"
   route     | "route 11 10:30 c"
+  theories  | "theories"
+  theory    | "theory 11"
 }
 
 test "any commands, in any order, lead to an ending or an open case" (

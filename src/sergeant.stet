@@ -1,7 +1,12 @@
 // What the Sergeant says. Nothing here is given the true journey, or can change the game.
+import ./clock { Minute }
+import ./inquiry { Inquiry }
+import ./mystery { crime_hours }
+import ./narration { statements_listed }
 import ./railway { Railway }
 import ./railway_text { itinerary }
 import ./route
+import ./theory { Theory }
 import ./wording
 
 const no_way = "No trains could get there that day."
@@ -14,4 +19,27 @@ pub fn route_reply(railway: Railway, words: [Text]) -> Text uses nothing {
 
   journey = route.quickest(railway.timetable, origin, destination) else return no_way
   "The quickest way to {railway.name(destination)}:\n{itinerary(railway, journey)}"
+}
+
+pub fn theories(inquiry: Inquiry) -> Text uses nothing {
+  rows = crime_hours.map(hour => "  {theory_line(hour, theory.simplest(inquiry, hour))}")
+  "The Sergeant's theories\n{rows.join("\n")}"
+}
+
+// Answers the words that follow "theory".
+pub fn theory_reply(inquiry: Inquiry, words: [Text]) -> Text uses nothing {
+  hour = wording.crime_hour(words) else return "The crime was at {narration.crime_hours_listed()}."
+  found = theory.simplest(inquiry, hour) else return theory_line(hour, none)
+  "{theory_line(hour, found)}\n{itinerary(inquiry.case.setting.railway, found.journey)}"
+}
+
+fn theory_line(hour: Minute, simplest: Theory?) -> Text {
+  found = simplest else return "{clock.format(hour)}: ruled out"
+  needs = match found.lies {
+    [] => "no answer need be a lie"
+    [_] => "{statements_listed(found.lies)} would be a lie"
+    else => "{statements_listed(found.lies)} would be lies"
+  }
+
+  "{clock.format(hour)}: {needs}"
 }

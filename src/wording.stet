@@ -1,5 +1,6 @@
-// Reads stations, trains, places and routes from what the player types.
-import ./clock { day_ends, day_starts, half_hour }
+// Reads stations, trains, places, routes and hours from what the player types.
+import ./clock { Minute, day_ends, day_starts, half_hour }
+import ./mystery { crime_hours }
 import ./railway { Railway }
 import ./route { Origin }
 import ./timetable { Place, Station, TrainNumber }
@@ -50,4 +51,11 @@ pub fn route_ends(railway: Railway, words: [Text]) -> (Origin, Station)? {
   start = try station(railway, from)
   if start == destination { return none }
   (:waiting(start, time), destination)
+}
+
+// Reads "12:00", or another of the hours that the crime could have been on.
+pub fn crime_hour(words: [Text]) -> Minute? {
+  [word] = words else return none
+  hour = try clock.parse(word)
+  if crime_hours.has(hour) { hour } else { none }
 }
