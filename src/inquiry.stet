@@ -150,6 +150,17 @@ pub fn Inquiry.record_finding(edit self, finding: Finding) {
   @findings.push(finding)
 }
 
+// The two facts that the case opens with, and the constable's, in order of time.
+pub fn Inquiry.verified_facts(self) -> List<Whereabouts> {
+  setting = @case.setting
+  var facts = @findings.map(finding => finding.fact)
+  facts.push(Whereabouts { time: day_starts, place: :station(setting.home) })
+  facts.push(Whereabouts { time: day_ends, place: :station(setting.arrested_at) })
+  facts.sort_by(fact => fact.time)
+  facts.dedup()
+  facts
+}
+
 // Whether the constable confirmed the answer, and didn't come back with no witness.
 pub fn Inquiry.is_confirmation(self, finding: Finding) -> Bool {
   @statements[finding.checked - 1] == :answer(finding.fact)

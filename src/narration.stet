@@ -74,20 +74,9 @@ pub fn constables_report(inquiry: Inquiry, finding: Finding) -> Text {
   }
 }
 
-// The two facts that the case opens with, and the constable's, in order of time.
-pub fn verified_facts(inquiry: Inquiry) -> List<Whereabouts> {
-  setting = inquiry.case.setting
-  var facts = inquiry.findings.map(finding => finding.fact)
-  facts.push(Whereabouts { time: day_starts, place: :station(setting.home) })
-  facts.push(Whereabouts { time: day_ends, place: :station(setting.arrested_at) })
-  facts.sort_by(fact => fact.time)
-  facts.dedup()
-  facts
-}
-
 pub fn fact_lines(inquiry: Inquiry) -> List<Text> {
   railway = inquiry.case.setting.railway
-  verified_facts(inquiry).map(fact => "  {clock.format(fact.time)} {place(railway, fact)}")
+  inquiry.verified_facts().map(fact => "  {clock.format(fact.time)} {place(railway, fact)}")
 }
 
 // Everything said and verified so far.
