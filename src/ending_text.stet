@@ -7,13 +7,14 @@ import ./mystery { Case, Setting, crime_hours }
 import ./narration { statements_listed }
 import ./railway { Railway }
 import ./railway_text { itinerary }
+import ./sergeant
 import ./suspect
 import ./timetable { Journey, Station, Timetable, station_count }
 
 pub fn page(ending: Ending) -> Text {
   story = suspect.cover_story(ending.inquiry, ending.truth)
   verdict = match ending.verdict {
-    :broken => prosecution(ending)
+    :broken => "{prosecution(ending)}\n\n{summing_up(ending)}"
     :stands(rebuttal) => defence(ending, rebuttal, story)
   }
 
@@ -56,6 +57,10 @@ fn with_instant_change(setting: Setting, station: Station) -> Case {
   timetable = Timetable.new(minutes, setting.railway.timetable.hops)
   Case.of(Setting { ..setting, railway: Railway { ..setting.railway, timetable } })
     else panic("a quicker change takes no journey away")
+}
+
+fn summing_up(ending: Ending) -> Text {
+  "THE SUMMING-UP\n{sergeant.sum_up(ending.inquiry, ending.cited)}"
 }
 
 fn defence(ending: Ending, rebuttal: Journey, story: Journey) -> Text {

@@ -15,6 +15,10 @@ test "a broken alibi ends with the evidence and both itineraries" {
       12:30 at Barrow
       17:00 at Calder
 
+    THE SUMMING-UP
+    After being on train 12 at 12:00, the suspect had to reach Barrow by 12:30.
+    No trains could get there that day.
+
     THE SUSPECT'S STORY
       train 12  11:40 Ashby    -> 12:10 Calder
 

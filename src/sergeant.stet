@@ -6,7 +6,9 @@ import ./narration { statements_listed }
 import ./railway { Railway }
 import ./railway_text { itinerary }
 import ./route
+import ./summing_up { Gap }
 import ./theory { Theory }
+import ./timetable { Place }
 import ./wording
 
 const no_way = "No trains could get there that day."
@@ -42,4 +44,37 @@ fn theory_line(hour: Minute, simplest: Theory?) -> Text {
   }
 
   "{clock.format(hour)}: {needs}"
+}
+
+// Says why citing these statements breaks the alibi.
+pub fn sum_up(inquiry: Inquiry, cited: [Int]) -> Text uses nothing {
+  setting = inquiry.case.setting
+  railway = setting.railway
+  match summing_up.reason(inquiry, cited) {
+    :two_places(answer, fact) =>
+      "The suspect can't have been both {brief_place(railway, answer.place)} and "
+        + "{brief_place(railway, fact.place)} at {clock.format(answer.time)}."
+    :out_of_reach(gap) => "{task(railway, gap)}\n{shortfall(railway, gap)}"
+    :denied(hours) => "Every journey that fits the rest is at {railway.name(setting.scene)} at "
+      + "{narration.listed(hours.map(clock.format), "or")}, which the suspect denied."
+  }
+}
+
+fn brief_place(railway: Railway, place: Place) -> Text {
+  match place {
+    :station(station) => "at {railway.name(station)}"
+    :train(train) => "on train {train}"
+  }
+}
+
+fn task(railway: Railway, gap: Gap) -> Text {
+  purpose = if gap.missed.place is :train(train) { ", to change to train {train}" } else { "" }
+  "After being {brief_place(railway, gap.after.place)} at {clock.format(gap.after.time)}, the "
+    + "suspect had to reach {railway.name(gap.station)} by {clock.format(gap.deadline)}{purpose}."
+}
+
+fn shortfall(railway: Railway, gap: Gap) -> Text {
+  journey = gap.quickest else return no_way
+  late = journey.arrival() - gap.deadline
+  "The quickest way is {late.with_noun("minute", "minutes")} too late:\n{itinerary(railway, journey)}"
 }

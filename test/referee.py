@@ -199,7 +199,7 @@ class Game:
         return all(journey(time) == place for time, place in clues) and not is_denial_false
 
     def judge_prosecution(self, cited):
-        [(said, verified)] = self.find("what the suspect said:(.*) what was verified:(.*) THE SUSPECT'S")
+        [(said, verified)] = self.find("what the suspect said:(.*) what was verified:(.*) THE SUMMING-UP")
         assert [int(number) for number in re.findall(r'(\d)\. "', said)] == sorted(set(cited))
         listed = [(minutes(time), place) for time, place in re.findall(rf"{TIME} {PLACE}", verified)]
         assert listed == sorted({(START, self.home), *self.facts()})
