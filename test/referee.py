@@ -10,7 +10,7 @@ import re
 import subprocess
 import sys
 from collections import Counter, defaultdict
-from functools import lru_cache
+from functools import cached_property, lru_cache
 from itertools import combinations
 
 START, END = 9 * 60, 17 * 60
@@ -19,6 +19,8 @@ QUESTION_TIMES = range(START + 30, END, 30)
 PROMPTS = ("Inspector?", "or release?", "where to?", "or done?", "(Really, ")
 TIME = r"(\d\d:\d\d)"
 PLACE = r"(?:at|on train) (\w+)"  # A place is a station's name or a train's number.
+RIDE = rf"train (\d+) +{TIME} (\w+) +-> {TIME} (\w+)"
+NO_WAY = "No trains could get there that day."
 STATEMENTS = r"statements? (\d(?:, \d)*(?: and \d)?)"
 
 # Each of these has to come up in some game, or the rules about it weren't tried.
@@ -26,6 +28,8 @@ MUST_SEE = [
     "constable confirms", "finds no witness", "a guard saw", "No accusation is made", "story fits",
     "The defence shows", "would have broken", "This one leaves out", "It could have been done",
     "was a lie", "Not yet.", "That train left", "can't catch it", "After that, you couldn't",
+    "The quickest way to", NO_WAY, "Give a station", "ruled out", "would be a lie", "would be lies",
+    "can't have been both", "too late", "to change to train", "which the suspect denied",
 ]
 
 
@@ -37,6 +41,23 @@ def clock(time):
     return f"{time // 60:02}:{time % 60:02}"
 
 
+def listed(items, conjunction):
+    *others, last = map(str, items)
+    return f"{', '.join(others)} {conjunction} {last}" if others else last
+
+
+def rides_in(text):
+    return [(train, origin, minutes(departs), to, minutes(arrives))
+            for train, departs, origin, arrives, to in re.findall(RIDE, text)]
+
+
+def quickest(journeys, station):
+    """Every journey that ends at the station soonest, by the fewest trains."""
+    arriving = [ridden for ridden in journeys if ridden and ridden[-1][3] == station]
+    best = min(((ridden[-1][4], len(ridden)) for ridden in arriving), default=None)
+    return [ridden for ridden in arriving if (ridden[-1][4], len(ridden)) == best]
+
+
 @lru_cache(maxsize=16)
 def find_unwrapped(pattern, text):
     return re.findall(pattern, " ".join(text.split()))
@@ -44,9 +65,12 @@ def find_unwrapped(pattern, text):
 
 class Game:
     def __init__(self, number, role):
-        command = [os.environ["PROGRAM"], "--case", str(number), "--as", role]
-        self.process = subprocess.Popen(command, stdin=subprocess.PIPE, stdout=subprocess.PIPE, text=True)
-        self.text = ""
+        self.command = [os.environ["PROGRAM"], "--case", str(number), "--as", role]
+        self.process = subprocess.Popen(self.command, stdin=subprocess.PIPE, stdout=subprocess.PIPE, text=True)
+        # What's asked of the Sergeant, and the replies, are kept out of `typed` and `text`.
+        self.typed, self.text, self.advice = "", "", ""
+        self.curiosity = random.Random(f"{number} {role}")
+        self.lies_needed = []
         self.read()
         self.change = {name: int(n) for name, n in re.findall(r"(\w+) +(\d+) minutes to change", self.text)}
         self.calls = defaultdict(list)
@@ -71,8 +95,20 @@ class Game:
         return self.text[before:]
 
     def send(self, line):
+        self.judge_route()
+        self.typed += line + "\n"
         print(line, file=self.process.stdin, flush=True)
         return self.read()
+
+    def consult(self, line):
+        """Asks the Sergeant, and returns the reply. The same prompt has to follow it."""
+        before = self.text
+        print(line, file=self.process.stdin, flush=True)
+        reply, prompt = self.read()[1:].split("\n\n")
+        assert before.endswith(f"\n\n{prompt}")
+        self.text = before
+        self.advice += f"{line}\n{reply}\n"
+        return reply
 
     def find(self, pattern):
         return find_unwrapped(pattern, self.text)
@@ -135,6 +171,111 @@ class Game:
                 place = train if time < arrives else to
         return place
 
+    def journeys_after(self, ridden):
+        """This journey, and every way to go on from it by changing trains."""
+        yield ridden
+        for ride in self.changes_from(*ridden[-1:]):
+            yield from self.journeys_after(ridden + [ride])
+
+    @lru_cache(maxsize=1024)
+    def changes_from(self, last=None):
+        return [ride for ride in self.rides_from([last] if last else []) if not last or ride[0] != last[0]]
+
+    @cached_property
+    def journeys(self):
+        return list(self.journeys_after([]))
+
+    def keeping_to(self, clues):
+        return [ridden for ridden in self.journeys
+                if all(self.place_at(ridden, time) == place for time, place in clues)]
+
+    def last_call(self, train, time):
+        """When and where the train last left a station, or None if it isn't running."""
+        calls = self.calls[train]
+        return max(call for call in calls if call[0] < time) if calls[0][0] < time < calls[-1][0] else None
+
+    def judge_route(self):
+        """Asks for a random route."""
+        time, to = self.curiosity.choice(range(START, END, 30)), self.curiosity.choice(list(self.change))
+        running = [train for train in self.calls if self.last_call(train, time)]
+        origin = self.curiosity.choice([*self.change, *running, self.curiosity.choice(list(self.calls))])
+        reply = self.consult(f"route {origin} {clock(time)} {to}")
+        if origin in running:
+            departs, station = self.last_call(origin, time)
+            firsts = [(origin, station, departs, stop, arrives) for arrives, stop in self.calls[origin] if arrives > time]
+        elif origin in self.change and origin != to:
+            firsts = self.rides_from([(None, None, None, origin, time)])
+        else:
+            assert reply.startswith("Give a station")
+            return
+        best = quickest((ridden for first in firsts for ridden in self.journeys_after([first])), to)
+        assert reply.splitlines()[0] == (f"The quickest way to {to}:" if best else NO_WAY)
+        assert rides_in(reply) in (best or [[]])
+
+    def judge_theories(self):
+        answers = self.answers()
+        unwitnessed = {number for number, is_confirmed, _ in self.reports() if not is_confirmed}
+        theories = [(ridden, [number for number, (time, place) in answers.items() if self.place_at(ridden, time) != place])
+                    for ridden in self.keeping_to(self.facts())]
+        rows, needed = ["The Sergeant's theories"], {}
+        for hour in CRIME_HOURS:
+            ranked = [((len(lies), lies, len(ridden)), ridden) for ridden, lies in theories
+                      if self.place_at(ridden, hour) == self.scene and unwitnessed <= set(lies)]
+            best, needs = None, "ruled out"
+            if ranked:
+                best, _ = min(ranked)
+                needed[hour], lies, _ = best
+                needs = ("no answer need be a lie" if not lies else
+                         f"statement {lies[0]} would be a lie" if len(lies) == 1 else
+                         f"statements {listed(lies, 'and')} would be lies")
+            rows.append(f"{clock(hour)}: {needs}")
+            reply = self.consult(f"theory {clock(hour)}")
+            assert reply.splitlines()[0] == rows[-1]
+            assert rides_in(reply) in ([ridden for rank, ridden in ranked if rank == best] or [[]])
+        assert self.consult("theories") == "\n  ".join(rows)
+        self.lies_needed.append((answers, needed))
+
+    def judge_summing_up(self, cited):
+        [section] = re.findall(r"\n\nTHE SUMMING-UP\n(.*?)\n\nTHE SUSPECT'S STORY", self.text, re.DOTALL)
+        words, journeys = self.summing_up(cited)
+        assert " ".join(re.sub(RIDE, "", section).split()) == words
+        assert rides_in(section) in (journeys or [[]])
+
+    def summing_up(self, cited):
+        """What the summing-up has to say, and the journeys that it may show."""
+        def where(place):
+            return f"on train {place}" if place.isdigit() else f"at {place}"
+
+        said = sorted(self.answers()[number] for number in cited if number != 1)
+        facts = dict([(START, self.home), *self.facts()])
+        for time, place in said:
+            if facts.get(time, place) != place:
+                return f"The suspect can't have been both {where(place)} and {where(facts[time])} at {clock(time)}.", []
+
+        clues = sorted({*said, *facts.items()})
+        for at, (time, place) in enumerate(clues):
+            if self.keeping_to(clues[:at + 1]):
+                continue
+            deadline, station, purpose = time, place, ""
+            if place.isdigit():
+                departs, station = self.last_call(place, time)
+                deadline, purpose = departs - self.change[station], f", to change to train {place}"
+            task = (f"After being {where(clues[at - 1][1])} at {clock(clues[at - 1][0])}, "
+                    f"the suspect had to reach {station} by {clock(deadline)}{purpose}.")
+            best = quickest(self.keeping_to(clues[:at]), station)
+            if not best:
+                return f"{task} {NO_WAY}", []
+            late = best[0][-1][4] - deadline
+            assert late > 0
+            return f"{task} The quickest way is {late} minute{'' if late == 1 else 's'} too late:", best
+
+        assert 1 in cited
+        fitting = self.keeping_to(clues)
+        hours = next(hours for size in range(1, 6) for hours in combinations(CRIME_HOURS, size)
+                     if all(any(self.place_at(ridden, hour) == self.scene for hour in hours) for ridden in fitting))
+        return (f"Every journey that fits the rest is at {self.scene} at {listed(map(clock, hours), 'or')}, "
+                "which the suspect denied."), []
+
     def is_errand_done(self, ridden):
         at_scene = any(self.place_at(ridden, hour) == self.scene for hour in CRIME_HOURS)
         return at_scene and self.place_at(ridden, END) == self.arrested_at
@@ -158,7 +299,7 @@ class Game:
         """Checks the rides under a heading against the timetable, and returns where they put you."""
         section = self.text.split(heading)[1].split("\n\n")[0]
         places, station, ready = {}, self.home, START
-        for train, departs, origin, arrives, to in re.findall(rf"train (\d+) +{TIME} (\w+) +-> {TIME} (\w+)", section):
+        for train, departs, origin, arrives, to in re.findall(RIDE, section):
             departs, arrives = minutes(departs), minutes(arrives)
             assert origin == station and ready <= departs < arrives
             assert (departs, origin) in self.calls[train] and (arrives, to) in self.calls[train]
@@ -170,6 +311,8 @@ class Game:
     def finish(self, cited):
         """Checks the ending, and returns whether the alibi was broken."""
         assert self.process.wait() == 0
+        unadvised = subprocess.run(self.command, input=self.typed, capture_output=True, text=True)
+        assert unadvised.stdout == self.text, "asking the Sergeant changed the game"
         is_broken = "THE ALIBI IS BROKEN" in self.text
         assert is_broken != ("THE ALIBI STANDS" in self.text)
         assert is_broken == (self.count_journeys(cited) == 0)
@@ -181,8 +324,10 @@ class Game:
             assert is_confirmed == (truth(time) == place)
             assert seen_at == (time if is_confirmed else time + 30)
         assert len(self.answers()) <= 6 and len(self.find("The constable (?:confirms|finds)")) <= 2
+        assert is_broken == ("THE SUMMING-UP" in self.text)
         if is_broken:
             self.judge_prosecution(cited)
+            self.judge_summing_up(cited)
         else:
             self.judge_defence(cited, story)
         self.judge_story(story)
@@ -232,6 +377,9 @@ class Game:
         lies = [(str(number), clock(time), truth(time))
                 for number, (time, place) in self.answers().items() if truth(time) != place]
         assert self.find(rf"Statement (\d) was a lie: at {TIME} the suspect was {PLACE}") == lies
+        for answers, needed in self.lies_needed:
+            assert hour in needed, "the Sergeant ruled out the real hour"
+            assert needed[hour] <= sum(truth(time) != place for time, place in answers.values())
 
 
 def play_detective(game, rng):
@@ -241,8 +389,10 @@ def play_detective(game, rng):
     for time in rng.sample(QUESTION_TIMES[2:-2], 6):
         game.send(f"ask {clock(time)}")
     checked = rng.sample(range(2, 8), 2)
+    game.judge_theories()
     for number in checked:
         game.send(f"check {number}")
+        game.judge_theories()
     assert [number for number, _, _ in game.reports()] == checked
     cited = checked + [rng.randint(1, 7)] if rng.random() < 0.8 else []
     if game.fewest_to_cite() and rng.random() < 0.5:
@@ -331,9 +481,9 @@ def main():
                 broken += play(game, random.Random(number))
             except Exception:
                 game.process.kill()
-                print(game.text)
+                print(game.text, game.advice)
                 raise
-            seen.update(phrase for phrase in MUST_SEE if game.find(re.escape(phrase)))
+            seen.update(phrase for phrase in MUST_SEE if game.find(re.escape(phrase)) or phrase in game.advice)
         print(f"as the {role}: {broken} of {cases} alibis were broken")
         assert 0 < broken < cases, "both verdicts should have been refereed"
     print(dict(seen))
