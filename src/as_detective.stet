@@ -63,6 +63,11 @@ fn obey(edit duel: Duel, truth: Journey, words: [Text]) -> Ending? {
     answer == suspect.answer(now.inquiry, truth, answer.time)
   }
 
+  // Asking the Sergeant costs nothing.
+  claim if words is ["theories"] | ["theory", ..] {
+    succeeds and result is none and identical(duel, old duel)
+  }
+
   match words {
     ["ask", word] => {
       time = clock.parse(word) else fail Refusal.bad_time

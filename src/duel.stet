@@ -1,8 +1,9 @@
 // An inquiry together with the secret that it's about. The true journey is private to this module,
 // and gets out only through the constable's findings and the ending.
-import ./clock { half_hour }
+import ./clock { Minute, half_hour }
 import ./inquiry { Finding, Inquiry, Verdict, Whereabouts }
 import ./mystery { Case }
+import ./theory
 import ./timetable { Journey }
 
 pub type Duel { pub readonly inquiry: Inquiry, truth: Journey }
@@ -12,6 +13,16 @@ pub type Duel { pub readonly inquiry: Inquiry, truth: Journey }
   claim every finding in @inquiry.findings {
     @truth.place_at(finding.fact.time) == finding.fact.place
   }
+  // An answer finds no witness only if it's false.
+  claim @inquiry.unwitnessed_are_false_on(@truth)
+
+// The Sergeant never rules out the real hour, nor says that it needs more lies than were told.
+pub proof fn Duel.theories_allow_the_truth(self, hour: Minute) {
+  require @truth.place_at(hour) == :station(@inquiry.case.setting.scene)
+
+  claim theory.simplest(@inquiry, hour) is some(shown)
+    and shown.lies.size <= @inquiry.answers_against(@truth).size
+}
 
 // `cited` is empty if the detective let the suspect go.
 pub data Ending { inquiry: Inquiry, truth: Journey, cited: List<Int>, verdict: Verdict }

@@ -48,6 +48,7 @@ pub type Inquiry {
   claim 1 <= @statements.size <= 1 + max_questions and @findings.size <= max_checks
   // The denial comes first, and only there.
   claim every at, statement in @statements { (statement is :denial) == (at == 0) }
+  claim every finding in @findings { 2 <= finding.checked <= @statements.size }
 
 // The claims go by these limits, so they have to be the ones that the player is promised.
 claim max_questions == 6 and max_checks == 2 and max_cited == 3
@@ -166,6 +167,15 @@ pub fn Inquiry.is_confirmation(self, finding: Finding) -> Bool {
   @statements[finding.checked - 1] == :answer(finding.fact)
 }
 
+// Whether the journey makes false each answer for which the constable found no witness.
+pub spec fn Inquiry.unwitnessed_are_false_on(self, journey: Journey) -> Bool {
+  every finding in @findings {
+    if @statements[finding.checked - 1] is :answer(said) and said != finding.fact {
+      journey.place_at(said.time) != said.place
+    }
+  }
+}
+
 // Whether the journey fits everything that the constable has verified, and these statements.
 pub fn Inquiry.fits(self, journey: Journey, statements: [Statement]) -> Bool {
   claim result
@@ -183,8 +193,23 @@ pub fn Inquiry.fits(self, journey: Journey, statements: [Statement]) -> Bool {
 
 // The numbers of the statements that the journey doesn't fit.
 pub fn Inquiry.statements_against(self, journey: Journey) -> List<Int> {
+  claim every number: Int {
+    result.has(number)
+      == (1 <= number <= @statements.size
+        and not @statements[number - 1].fits(@case.setting, journey))
+  }
+
+  claim is_rising(result)
+
   var numbers = List<Int>()
   for at, statement in @statements {
+    invariant every number: Int {
+      numbers.has(number)
+        == (1 <= number <= at and not @statements[number - 1].fits(@case.setting, journey))
+    }
+
+    invariant is_rising(numbers)
+
     if not statement.fits(@case.setting, journey) { numbers.push(at + 1) }
   }
 
@@ -193,7 +218,22 @@ pub fn Inquiry.statements_against(self, journey: Journey) -> List<Int> {
 
 // The same, but never counting the denial.
 pub fn Inquiry.answers_against(self, journey: Journey) -> List<Int> {
+  claim every number: Int {
+    result.has(number)
+      == (1 <= number <= @statements.size
+        and @statements[number - 1] is :answer(said)
+        and journey.place_at(said.time) != said.place)
+  }
+
+  claim is_rising(result)
+
   @statements_against(journey).filter(number => number != 1)
+}
+
+spec fn is_rising(numbers: [Int]) -> Bool {
+  every later in 0..numbers.size {
+    every earlier in 0..later { numbers[earlier] < numbers[later] }
+  }
 }
 
 pub fn Inquiry.journeys_fitting(self, statements: [Statement]) -> List<Journey> {

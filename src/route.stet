@@ -14,12 +14,29 @@ fn Origin.station(self) -> Station {
 
 fn Origin.can_begin(self, journey: Journey) -> Bool {
   match self {
-    :waiting(_, time) => journey.hops.all(hop => time <= hop.departs)
+    :waiting(_, time) => journey.hops.is_empty() or time <= journey.hops[0].departs
     :aboard(hop) => journey.hops.first() == hop
   }
 }
 
+// Whether someone at the origin could really make this journey, and be at the destination after it.
+spec fn is_route(timetable: Timetable, origin: Origin, to: Station, journey: Journey) -> Bool {
+  hops = journey.hops
+  timetable.allows(journey) and journey.ends_at(to) and match origin {
+    :waiting(station, time) =>
+      journey.start == station and (hops.size == 0 or time <= hops[0].departs)
+    :aboard(hop) => hops.size > 0 and hops[0] == hop
+  }
+}
+
 pub fn quickest(timetable: Timetable, origin: Origin, destination: Station) -> Journey? {
+  claim if result is some(shown) { is_route(timetable, origin, destination, shown) }
+  claim every other: Journey {
+    if is_route(timetable, origin, destination, other) {
+      result is some(shown) and not other.beats(shown)
+    }
+  }
+
   journeys = timetable.journeys_from(origin.station()).filter(journey => origin.can_begin(journey))
   first_to_reach(journeys, destination)
 }

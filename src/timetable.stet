@@ -39,6 +39,14 @@ pub fn Timetable.hops_under_way(self, time: Minute) -> List<Hop> {
 
 // The stretch that this train is on, if it's running.
 pub fn Timetable.hop_under_way(self, train: TrainNumber, time: Minute) -> Hop? {
+  claim if result is some(hop) {
+    @hops.has(hop) and hop.train == train and hop.departs < time < hop.arrives
+  }
+
+  claim every hop in @hops {
+    if hop.train == train and hop.departs < time < hop.arrives { result is not none }
+  }
+
   @hops_under_way(time).first_where(hop => hop.train == train)
 }
 
@@ -129,10 +137,25 @@ proof fn Timetable.extends_an_earlier_journey(self, journey: Journey, at: Int) {
 }
 
 pub fn Journey.last_station(self) -> Station { @hops.last()?.to else @start }
-pub fn Journey.arrival(self) -> Minute { @hops.last()?.arrives else day_starts }
+
+pub fn Journey.arrival(self) -> Minute {
+  claim result == if @hops.size == 0 { 9 * 60 } else { @hops[@hops.size - 1].arrives }
+
+  @hops.last()?.arrives else day_starts
+}
 
 // Staying aboard through a station is one train.
 pub fn Journey.train_count(self) -> Int { @hops.chunks_by(hop => hop.train).size }
+
+pub spec fn Journey.ends_at(self, station: Station) -> Bool {
+  station == if @hops.size == 0 { @start } else { @hops[@hops.size - 1].to }
+}
+
+// Whether this journey arrives sooner than the other, or as soon by fewer trains.
+pub spec fn Journey.beats(self, other: Journey) -> Bool {
+  @arrival() < other.arrival()
+    or (@arrival() == other.arrival() and @train_count() < other.train_count())
+}
 
 // In the minute that a train calls, its passengers count as being at that station.
 pub fn Journey.place_at(self, time: Minute) -> Place {
