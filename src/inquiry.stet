@@ -151,8 +151,16 @@ pub fn Inquiry.record_finding(edit self, finding: Finding) {
   @findings.push(finding)
 }
 
+pub spec fn Inquiry.is_verified(self, fact: Whereabouts) -> Bool {
+  (fact.time == 9 * 60 and fact.place == :station(@case.setting.home))
+    or (fact.time == 17 * 60 and fact.place == :station(@case.setting.arrested_at))
+    or any finding in @findings { finding.fact == fact }
+}
+
 // The two facts that the case opens with, and the constable's, in order of time.
 pub fn Inquiry.verified_facts(self) -> List<Whereabouts> {
+  claim every fact: Whereabouts { result.has(fact) == @is_verified(fact) }
+
   setting = @case.setting
   var facts = @findings.map(finding => finding.fact)
   facts.push(Whereabouts { time: day_starts, place: :station(setting.home) })
