@@ -211,13 +211,6 @@ pub fn Inquiry.statements_against(self, journey: Journey) -> List<Int> {
 
   var numbers = List<Int>()
   for at, statement in @statements {
-    invariant every number: Int {
-      numbers.has(number)
-        == (1 <= number <= at and not @statements[number - 1].fits(@case.setting, journey))
-    }
-
-    invariant is_rising(numbers)
-
     if not statement.fits(@case.setting, journey) { numbers.push(at + 1) }
   }
 

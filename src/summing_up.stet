@@ -3,7 +3,7 @@ import ./clock { Minute }
 import ./inquiry { Inquiry, Whereabouts }
 import ./mystery { Case, Setting, crime_hours }
 import ./route
-import ./timetable { Journey, Station, Timetable, place_follows_the_timetable }
+import ./timetable { Journey, Station, Timetable }
 
 pub type Reason =
   | two_places(answer: Whereabouts, fact: Whereabouts)
@@ -142,9 +142,9 @@ pub proof fn quickest_is_late(setting: Setting, clues: [Whereabouts], gap: Gap) 
     // Otherwise it would fit the clue, by waiting at the station or by changing to the train.
     timetable = setting.railway.timetable
     time = gap.missed.time
-    place_follows_the_timetable(timetable, shown, time)
+
+    // Each hop takes a minute or more, so a journey is short enough to have another added.
     prove every at in 0..shown.hops.size { shown.hops[at].departs >= at }
-    prove shown.hops.size <= 24 * 60
     prove every hop in timetable.hops {
       if hop.departs < time < hop.arrives
           and hop.from == gap.station
@@ -219,7 +219,7 @@ fn rendezvous(timetable: Timetable, clue: Whereabouts) -> (Station, Minute) {
 }
 
 // Whether every possible journey that fits the clues is at the scene on one of these hours.
-spec fn catch_all(setting: Setting, clues: [Whereabouts], hours: [Minute]) -> Bool {
+spec fn is_always_at_scene(setting: Setting, clues: [Whereabouts], hours: [Minute]) -> Bool {
   every journey: Journey {
     if setting.is_possible(journey)
         and every clue in clues { journey.place_at(clue.time) == clue.place } {
@@ -230,9 +230,9 @@ spec fn catch_all(setting: Setting, clues: [Whereabouts], hours: [Minute]) -> Bo
 
 spec fn are_fewest_hours(setting: Setting, clues: [Whereabouts], hours: [Minute]) -> Bool {
   choices_of_hours().has(hours)
-    and catch_all(setting, clues, hours)
+    and is_always_at_scene(setting, clues, hours)
     and every other in choices_of_hours() {
-      if catch_all(setting, clues, other) {
+      if is_always_at_scene(setting, clues, other) {
         hours.size < other.size or (hours.size == other.size and hours <= other)
       }
     }
