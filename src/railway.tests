@@ -6,6 +6,12 @@ test "trains run within the day, and never call at a time that can be asked abou
   }
 }
 
+// The summing-up's `quickest_is_late` relies on this.
+test "a train takes under half an hour between stations" (seed: u32) {
+  var rng = random.new(seed)
+  expect generate(edit rng).timetable.hops.all(hop => hop.arrives - hop.departs < 30)
+}
+
 test "each train runs its whole line, without a break" (seed: u32) {
   var rng = random.new(seed)
   railway = generate(edit rng)

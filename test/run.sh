@@ -16,3 +16,18 @@ grep -q usage out
   printf 'release'
 } | "$PROGRAM" --case 9223372036854775807 --as detective > out
 grep -q 'WHAT REALLY HAPPENED' out
+
+# The same for the Sergeant: a word of 20 MB, a million words, and hundreds of the longest searches.
+{
+  for command in route theory; do
+    printf '%s ' "$command"
+    head -c 20000000 /dev/zero | tr '\0' 1
+    printf '\n%s ' "$command"
+    yes a | head -n 1000000 | tr '\n' ' '
+    printf '\n'
+  done
+  yes 'route a 9 f' | head -n 200
+  yes theories | head -n 200
+} | "$PROGRAM" --case 2 --as detective > out
+test "$(grep -c -e '^Give a station' -e '^The crime was at' out)" = 4
+test "$(grep -c -e '^The quickest way to' -e "^The Sergeant's theories" out)" = 400
