@@ -2,12 +2,12 @@
 
 ## Open questions about the spec
 
-- **Was there a sixth open question?** The Sergeant's ticket settles six as the game plays today, and
-  these notes had five. Those five are now among the rules below.
-- **How does the summing-up name an earlier clue that's on a train?** No case shows it. Here it's
-  "After being on train 34 at 12:30", without the stations on either side, as in the first reason.
-- **Does `routes` begin with `route`?** Not here. It's the first word that counts, so `routes` and
-  `theorys` get what any unknown word does.
+- **May a new journey contradict the constable?** The sixth question comes after the first check, and
+  the ticket for `undo` doesn't say what becomes of that report. Rule 2 needs the sighting to stay true,
+  so the new journey has to fit it. An answer that found no witness has to stay false too, since the
+  briefing says that a true one is confirmed. No case shows these refusals, so their words are mine.
+- **Should `undo` with no train to take back say so?** The ticket has anything that can't be done
+  refused with a line, but its first case shows only the prompt again. The game follows the case.
 
 ## Rules that must always hold
 
@@ -24,6 +24,8 @@
 9. Every journey shown can be made, counting changes, and nothing beats one that's called the quickest.
 10. Every broken alibi gets a summing-up that's true.
 11. Asking the Sergeant costs nothing, and the game goes on just as if I hadn't asked.
+12. Going back spends no question, and never loses or changes an answer that I've given.
+13. If I make the same journey again, the game goes on just as if I hadn't gone back.
 
 ## Other rules that a player would notice
 
@@ -62,6 +64,21 @@
   names the first station, if any, where an instant change of trains would have saved it.
 - `quit`, or the end of the input, leaves the case open without showing the ending, and exits with 0.
 
+### Going back
+
+- At any of the Inspector's questions, and as often as the suspect likes, `undo` takes back the last
+  train of the real journey and returns to the journey prompt. The detective has no `undo`.
+- When that journey ends, it's printed and the same question is put again, without the denial or the
+  lists of commands. "Really, you were", `hint`, `notes`, later checks and the ending go by the new
+  journey, so an answer that was true can become a lie, or a lie true.
+- Once the constable has reported, the journey has to fit the sighting, and keep false an answer that
+  found no witness. Any train can still be taken back. A ride or `done` that rules this out is refused,
+  and `auto`, the trains on offer and "no further train to take" all allow for it.
+- Such a refusal names the first thing that can't be kept to along with those before it: the crime and
+  the arrest, then the sighting, and then the answer that found no witness.
+- After going back, `auto` always finishes the same rides in the same way, until the constable reports.
+  A fresh draw each time would break rule 13.
+
 ### The Sergeant
 
 - `route` works at every prompt, and uses only the timetable. Its time is an hour or a half hour from
@@ -69,6 +86,7 @@
 - A route from a running train is shown from the station that the train last left, and changing from it
   takes the usual minutes. A route to that same station has to ride on and come back.
 - A route from a station to itself is refused, as is any other line whose first word is `route`.
+  It's the whole word that counts, so `routes` and `theorys` get what any unknown word does.
 - A theory for an hour is a timetabled journey that's at the scene then, fits every verified fact, and
   makes false each answer that found no witness. Its lies are the answers that it doesn't fit, and never
   the denial.
@@ -84,7 +102,8 @@
      For a clue on a train, that's the station that it last left, and its departure less the minutes to
      change there. It shows the journey from 09:00 that keeps to the earlier clues and gets there
      soonest, and how late that is, or says that none could. A visit that has to be left again to keep
-     to an earlier clue isn't getting there.
+     to an earlier clue isn't getting there. The clue before, if it's on a train, reads "After being on
+     train 34 at 12:30".
   3. The denial fails. It names the fewest hours such that every journey that fits the clues is at the
      scene on one of them, and the earliest between equals.
 - Where journeys tie for a route, a theory or a summing-up, one with the fewest trains is shown.
