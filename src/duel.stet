@@ -46,7 +46,21 @@ pub fn Duel.record_answer(edit self, answer: Whereabouts) {
   @inquiry.record_answer(answer)
 }
 
-// Neither side can change the case or the real journey once the questions have begun.
+// Puts another real journey behind the same record. What the constable has reported has to stay
+// true.
+pub fn Duel.revise_journey(edit self, truth: Journey) {
+  proved require @inquiry.could_be_real(truth)
+
+  // No question is spent, and no answer or finding is lost or changed.
+  claim identical(@inquiry, old @inquiry) and @truth == truth
+
+  // The same journey again leaves no trace.
+  claim if truth == old @truth { identical(self, old self) }
+
+  @truth = truth
+}
+
+// No question or check changes the case or the real journey.
 pub spec fn Duel.is_same_mystery_as(self, other: Duel) -> Bool {
   identical(@inquiry.case, other.inquiry.case) and @truth == other.truth
 }

@@ -1,4 +1,4 @@
-import ./samples { ashby, barrow, calder, duel_after, seen, trains }
+import ./samples { ashby, barrow, calder, duel_after, journey_by, seen, trains }
 
 test "checking a true answer confirms it" {
   var duel = duel_after([12, 14])
@@ -38,4 +38,14 @@ test "letting the suspect go ends with the alibi standing, even one that could b
   duel.record_answer(seen("09:30", :station(calder)))
   ending = duel.release()
   expect ending.verdict is :stands(_) and trains(ending.truth) == [12, 14]
+}
+
+test "the constable and the ending go by a revised journey, and the answers stay" {
+  var duel = duel_after([12, 14])
+  said = seen("12:30", :station(barrow))
+  duel.record_answer(said)
+  duel.revise_journey(journey_by([12, 11, 14, 14]))
+  expect duel.inquiry.statements == [:denial, :answer(said)]
+  expect duel.check(2).fact == seen("13:00", :train(14))
+  expect trains(duel.release().truth) == [12, 11, 14, 14]
 }

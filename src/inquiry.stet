@@ -184,6 +184,14 @@ pub spec fn Inquiry.unwitnessed_are_false_on(self, journey: Journey) -> Bool {
   }
 }
 
+// Whether the suspect could really have made this journey, given all that the constable has
+// reported.
+pub spec fn Inquiry.could_be_real(self, journey: Journey) -> Bool {
+  @case.setting.could_be_real(journey)
+    and (every finding in @findings { journey.place_at(finding.fact.time) == finding.fact.place })
+    and @unwitnessed_are_false_on(journey)
+}
+
 // Whether the journey fits everything that the constable has verified, and these statements.
 pub fn Inquiry.fits(self, journey: Journey, statements: [Statement]) -> Bool {
   claim result
