@@ -6,7 +6,7 @@ import ./duel { Duel, Ending }
 import ./inquiry { Inquiry, Whereabouts }
 import ./mystery { Case, Setting }
 import ./narration
-import ./outing { Outing, RideRefusal }
+import ./outing { Demand, Outing, RideRefusal }
 import ./player { Player, say }
 import ./railway_text { itinerary }
 import ./suspect
@@ -64,8 +64,10 @@ fn make_journey(edit player: Player, edit rng: Rng, case: Case) -> Journey {
   loop {
     words = player.reply(journey_prompt(setting, outing))
     match words {
-      ["done"] if outing.is_complete() => return outing.so_far
-      ["done"] => say("Not yet. You have to {errand(setting)}.")
+      ["done"] => {
+        demand = outing.stay_refusal() else return outing.so_far
+        say(stay_refused(setting, demand))
+      }
       ["auto"] => outing.complete(edit rng)
       ["undo"] => outing.undo()
       ["notes"] => say("{narration.briefing(setting)}\n\n{real_journey(setting, outing.so_far)}")
@@ -110,8 +112,24 @@ fn ride_refused(setting: Setting, refusal: RideRefusal) -> Text {
     :too_tight(hop) =>
       "You can't catch it. It leaves at {clock.format(hop.departs)}, and a change here "
         + "takes {setting.railway.timetable.change_minutes[hop.from]} minutes."
-    :dead_end => "After that, you couldn't {errand(setting)}."
+    :dead_end(:errand) => "After that, you couldn't {errand(setting)}."
+    :dead_end(:sighting(fact)) =>
+      "{you_were_seen(setting, fact)}, so that ride leaves no way to finish."
+    :dead_end(:lie(number)) =>
+      "After that, statement {number} would be true, but it found no witness."
   }
+}
+
+fn stay_refused(setting: Setting, demand: Demand) -> Text {
+  match demand {
+    :errand => "Not yet. You have to {errand(setting)}."
+    :sighting(fact) => "Not yet. {you_were_seen(setting, fact)}."
+    :lie(number) => "Not yet. Statement {number} would be true, but it found no witness."
+  }
+}
+
+fn you_were_seen(setting: Setting, fact: Whereabouts) -> Text {
+  "You were seen {narration.brief_place(setting.railway, fact.place)} at {clock.format(fact.time)}"
 }
 
 fn face_the_detective(edit player: Player, edit duel: Duel, truth: Journey) -> Ending {

@@ -175,6 +175,12 @@ pub fn Inquiry.is_confirmation(self, finding: Finding) -> Bool {
   @statements[finding.checked - 1] == :answer(finding.fact)
 }
 
+// The answer that was checked, if the constable found no witness for it.
+pub fn Inquiry.unwitnessed_answer(self, finding: Finding) -> Whereabouts? {
+  :answer(said) = @statements[finding.checked - 1] else panic("only an answer can be checked")
+  if @is_confirmation(finding) { none } else { said }
+}
+
 // Whether the journey makes false each answer for which the constable found no witness.
 pub spec fn Inquiry.unwitnessed_are_false_on(self, journey: Journey) -> Bool {
   every finding in @findings {
@@ -190,6 +196,20 @@ pub spec fn Inquiry.could_be_real(self, journey: Journey) -> Bool {
   @case.setting.could_be_real(journey)
     and (every finding in @findings { journey.place_at(finding.fact.time) == finding.fact.place })
     and @unwitnessed_are_false_on(journey)
+}
+
+// Whether the journey fits each sighting, and makes false each answer that found no witness. A true
+// answer would have been confirmed. That's no proof for the magistrate, but a theory or a new real
+// journey has to respect it.
+pub fn Inquiry.agrees_with_reports(self, journey: Journey) -> Bool {
+  claim result
+    == ((every finding in @findings { journey.place_at(finding.fact.time) == finding.fact.place })
+      and @unwitnessed_are_false_on(journey))
+
+  @findings.all(finding => {
+    finding.fact.fits(journey)
+      and not (@unwitnessed_answer(finding) is some(said) and said.fits(journey))
+  })
 }
 
 // Whether the journey fits everything that the constable has verified, and these statements.

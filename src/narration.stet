@@ -3,6 +3,7 @@ import ./clock { day_ends, day_starts }
 import ./inquiry { Finding, Inquiry, Statement, Whereabouts, max_checks, max_cited, max_questions }
 import ./mystery { Setting, crime_hours }
 import ./railway { Railway }
+import ./timetable { Place }
 
 // As in "a, b or c".
 pub fn listed(items: [Text], conjunction: Str) -> Text {
@@ -45,6 +46,14 @@ pub fn place(railway: Railway, seen: Whereabouts) -> Text {
         else panic("only a train that's running can be named")
       "on train {train}, between {railway.name(hop.from)} and {railway.name(hop.to)}"
     }
+  }
+}
+
+// As in "at Ashby" or "on train 12".
+pub fn brief_place(railway: Railway, place: Place) -> Text {
+  match place {
+    :station(station) => "at {railway.name(station)}"
+    :train(train) => "on train {train}"
   }
 }
 

@@ -1,23 +1,52 @@
 // The player's real journey while it's being made, a train at a time. It refuses any ride that
-// would put the crime or the arrest out of reach, so the player can't get stranded.
+// would put the crime or the arrest out of reach, or make the constable wrong, so the player can't
+// get stranded.
 import random { Rng }
 import ./clock { Minute }
+import ./inquiry { Inquiry, Whereabouts }
 import ./mystery { Case }
 import ./timetable { Hop, Journey, Station, TrainNumber }
 
-pub type RideRefusal = no_such_ride | gone(Hop) | too_tight(Hop) | dead_end
+// What a real journey has to keep to.
+pub type Demand =
+  | errand  // the crime and the arrest
+  | sighting(Whereabouts)
+  | lie(Int)  // The statement with this number found no witness.
 
-// `guilty` lists the journeys that the outing could turn out to be.
-pub type Outing { pub readonly so_far: Journey, pub readonly case: Case, guilty: List<Journey> }
-  claim every journey: Journey { @guilty.has(journey) == @case.setting.could_be_real(journey) }
+pub type RideRefusal = no_such_ride | gone(Hop) | too_tight(Hop) | dead_end(Demand)
+
+// `guilty` lists the journeys that do the errand, whatever the constable has reported.
+pub type Outing {
+  pub readonly so_far: Journey,
+  pub readonly inquiry: Inquiry,
+  guilty: List<Journey>,
+}
+  claim every journey: Journey {
+    @guilty.has(journey) == @inquiry.case.setting.could_be_real(journey)
+  }
   // The player is never stranded.
-  claim @so_far.start == @case.setting.home
-  claim any journey in @guilty { @so_far.hops.is_prefix_of(journey.hops) }
+  claim @so_far.start == @inquiry.case.setting.home
+  claim any journey in @guilty {
+    @so_far.hops.is_prefix_of(journey.hops) and @inquiry.could_be_real(journey)
+  }
 
 pub fn Outing.new(case: Case) -> Outing {
-  claim identical(result.case, case) and result.so_far.hops.is_empty()
+  claim identical(result.inquiry, Inquiry.new(case)) and result.so_far.hops.is_empty()
 
-  Outing { so_far: Journey { start: case.setting.home }, case, guilty: case.guilty_journeys() }
+  Outing {
+    so_far: Journey { start: case.setting.home },
+    inquiry: Inquiry.new(case),
+    guilty: case.guilty_journeys(),
+  }
+}
+
+// Opens a finished journey again, once the questions have begun.
+pub fn Outing.reopen(inquiry: Inquiry, truth: Journey) -> Outing {
+  proved require inquiry.could_be_real(truth)
+
+  claim identical(result.inquiry, inquiry) and result.so_far == truth
+
+  Outing { so_far: truth, inquiry, guilty: inquiry.case.guilty_journeys() }
 }
 
 pub fn Outing.station(self) -> Station { @so_far.last_station() }
@@ -25,12 +54,38 @@ pub fn Outing.time(self) -> Minute { @so_far.arrival() }
 
 // Whether the suspect could stay here for the rest of the day, with the crime done.
 pub fn Outing.is_complete(self) -> Bool {
-  claim result == @case.setting.could_be_real(@so_far)
+  claim result == @inquiry.could_be_real(@so_far)
 
-  @guilty.has(@so_far)
+  @stay_refusal() is none
 }
 
-fn Outing.completions(self, hops: [Hop]) -> List<Journey> {
+// Why the suspect can't stay here for the rest of the day, if there's a reason.
+pub fn Outing.stay_refusal(self) -> Demand? {
+  claim (result is none) == @inquiry.could_be_real(@so_far)
+
+  if not @guilty.has(@so_far) { return :errand }
+  unmet_demand(@inquiry, [@so_far])
+}
+
+// Returns the first demand that none of these guilty journeys meets along with the earlier ones.
+fn unmet_demand(inquiry: Inquiry, guilty: [Journey]) -> Demand? {
+  claim (result is none) == any journey in guilty { inquiry.agrees_with_reports(journey) }
+  claim (result == :errand) == guilty.is_empty()
+
+  if guilty.is_empty() { return :errand }
+  var left = copy guilty
+  for finding in inquiry.findings {
+    left.retain(journey => finding.fact.fits(journey))
+    if left.is_empty() { return :sighting(finding.fact) }
+    said = inquiry.unwitnessed_answer(finding) else continue
+    left.retain(journey => not said.fits(journey))
+    if left.is_empty() { return :lie(finding.checked) }
+  }
+
+  none
+}
+
+fn Outing.guilty_after(self, hops: [Hop]) -> List<Journey> {
   claim every journey: Journey {
     result.has(journey) == (@guilty.has(journey) and hops.is_prefix_of(journey.hops))
   }
@@ -38,19 +93,33 @@ fn Outing.completions(self, hops: [Hop]) -> List<Journey> {
   @guilty.filter(journey => journey.hops.first_items(hops.size) == hops)
 }
 
+// The journeys that the outing could still turn out to be.
+fn Outing.completions(self) -> List<Journey> {
+  claim every journey: Journey {
+    result.has(journey)
+      == (@inquiry.could_be_real(journey) and @so_far.hops.is_prefix_of(journey.hops))
+  }
+
+  var journeys = @guilty_after(@so_far.hops)
+  journeys.retain(journey => @inquiry.agrees_with_reports(journey))
+  journeys
+}
+
 // The trains that can be taken from here, earliest first.
 pub fn Outing.departures(self) -> List<Hop> {
   claim every hop: Hop {
-    result.has(hop) == any journey in @guilty { (@so_far.hops + [hop]).is_prefix_of(journey.hops) }
+    result.has(hop) == any journey in @guilty {
+      (@so_far.hops + [hop]).is_prefix_of(journey.hops) and @inquiry.could_be_real(journey)
+    }
   }
 
-  next_hops = @completions(@so_far.hops).filter_map(journey => journey.hops.get(@so_far.hops.size))
+  next_hops = @completions().filter_map(journey => journey.hops.get(@so_far.hops.size))
   Set.of(next_hops).keys().sorted_by(hop => hop.departs)
 }
 
 // Takes the train from here, and gets off at `destination`.
 pub fn Outing.ride(edit self, train: TrainNumber, destination: Station) {
-  claim identical(@case, old @case)
+  claim identical(@inquiry, old @inquiry)
   claim if fails { @so_far == old @so_far }
   claim if succeeds {
     (old @so_far.hops).is_prefix_of(@so_far.hops)
@@ -59,7 +128,7 @@ pub fn Outing.ride(edit self, train: TrainNumber, destination: Station) {
       and @station() == destination
   }
 
-  timetable = @case.setting.railway.timetable
+  timetable = @inquiry.case.setting.railway.timetable
   run = timetable.hops.filter(hop => hop.train == train)
   first = run.find_where(hop => hop.from == @station()) else fail RideRefusal.no_such_ride
   last = run.find_where(hop => hop.to == destination) else fail RideRefusal.no_such_ride
@@ -68,13 +137,16 @@ pub fn Outing.ride(edit self, train: TrainNumber, destination: Station) {
   if not timetable.can_catch(@so_far, run[first]) { fail RideRefusal.too_tight(run[first]) }
 
   hops = @so_far.hops + run[first..last + 1]
-  if @completions(hops).is_empty() { fail RideRefusal.dead_end }
+  if unmet_demand(@inquiry, @guilty_after(hops)) is some(demand) {
+    fail RideRefusal.dead_end(demand)
+  }
+
   @so_far.hops = hops
 }
 
 // Takes back the last train, if there is one.
 pub fn Outing.undo(edit self) {
-  claim identical(@case, old @case) and @so_far.hops.is_prefix_of(old @so_far.hops)
+  claim identical(@inquiry, old @inquiry) and @so_far.hops.is_prefix_of(old @so_far.hops)
   claim if (old @so_far.hops).last() is some(last) {
     (every at in @so_far.hops.size..old @so_far.hops.size {
       (old @so_far.hops)[at].train == last.train
@@ -88,9 +160,9 @@ pub fn Outing.undo(edit self) {
 
 // Makes the rest of the journey, favouring a short one, since that's easier to lie about.
 pub fn Outing.complete(edit self, edit rng: Rng) {
-  claim identical(@case, old @case)
+  claim identical(@inquiry, old @inquiry)
   claim @is_complete() and (old @so_far.hops).is_prefix_of(@so_far.hops)
 
-  @so_far = rng.sample(@completions(@so_far.hops), 10).min_by(journey => journey.hops.size)
+  @so_far = rng.sample(@completions(), 10).min_by(journey => journey.hops.size)
     else panic("no ride is taken that leads to a dead end")
 }

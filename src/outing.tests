@@ -1,6 +1,8 @@
 import ./mystery { Setting }
 import ./railway { Railway }
-import ./samples { ashby, at, barrow, calder, small_case, small_setting, trains }
+import ./samples {
+  ashby, at, barrow, calder, duel_after, journey_by, seen, small_case, small_setting, trains,
+}
 import ./timetable { Timetable }
 
 test "a journey is complete once it takes in the crime and the arrest" {
@@ -28,7 +30,7 @@ test "a train that has gone, or leaves too soon to change, can't be caught" {
 
 test "a ride that misses the crime is refused" {
   var outing = Outing.new(small_case())
-  expect outing.ride(10, calder) fails :dead_end
+  expect outing.ride(10, calder) fails :dead_end(:errand)
   expect outing.so_far.hops.is_empty()
 }
 
@@ -75,16 +77,70 @@ test "any guilty journey can be made, a train at a time" {
 type SmallNumber = Int where 0 <= it <= 6
 type Step = ride(SmallNumber, Station) | undo
 
-test "whatever was ridden, the journey can be completed" (steps: List<Step>, seed: u8) {
-  var outing = Outing.new(small_case()), rng = random.new(seed)
+fn Outing.follow(edit self, steps: [Step]) {
   for step in steps {
     match step {
-      :ride(train, station) => outing.ride(10 + train, station % 3) catch _ {}
-      :undo => outing.undo()
+      :ride(train, station) => @ride(10 + train, station % 3) catch _ {}
+      :undo => @undo()
     }
   }
+}
 
+test "whatever was ridden, the journey can be completed" (steps: List<Step>, seed: u8) {
+  var outing = Outing.new(small_case()), rng = random.new(seed)
+  outing.follow(steps)
   ridden = outing.so_far.hops
   outing.complete(edit rng)
   expect outing.is_complete() and outing.so_far.hops[..ridden.size] == ridden
+}
+
+// The journey that takes these trains, opened again after the constable has checked this answer.
+fn reopened_after_check(taken: [Int], said: Whereabouts) -> Outing {
+  var duel = duel_after(taken)
+  duel.record_answer(said)
+  _ = duel.check(2)
+  Outing.reopen(duel.inquiry, journey_by(taken))
+}
+
+test "a reopened journey has to keep to a sighting, even when that train is taken back" {
+  sighting = seen("13:00", :train(14))
+  var outing = reopened_after_check([12, 14], sighting)
+  outing.undo()
+  expect outing.departures().map(hop => hop.train) == [11, 14]
+  expect outing.ride(16, calder) fails :dead_end(:sighting(Whereabouts {
+    time: 780,
+    place: :train(14),
+  }))
+
+  expect outing.ride(12, calder) fails :dead_end(:errand)
+  expect trains(outing.so_far) == [12] and outing.stay_refusal() == :errand
+  outing.ride(14, calder)
+  expect outing.is_complete()
+}
+
+test "a reopened journey can't make true an answer that found no witness" {
+  // Going round by Ashby would fit the sighting, on train 14 at 13:00.
+  var outing = reopened_after_check([12, 14], seen("12:30", :station(ashby)))
+  outing.undo()
+  expect outing.departures().map(hop => hop.train) == [14]
+  expect outing.ride(11, ashby) fails :dead_end(:lie(2))
+}
+
+test "however a reopened journey is finished, the constable would report the same" (
+  steps: List<Step>,
+  real: u8,
+  story: u8,
+  question: u8,
+  seed: u8,
+) {
+  case = small_case()
+  (guilty, times) = (case.guilty_journeys(), inquiry.question_times())
+  time = times[question % times.size]
+  said = Whereabouts { time, place: case.journeys[story % case.journeys.size].place_at(time) }
+  var outing = reopened_after_check(trains(guilty[real % guilty.size]), said)
+  var rng = random.new(seed)
+  outing.follow(steps)
+  outing.complete(edit rng)
+  expect reopened_after_check(trains(outing.so_far), said).inquiry.findings
+    == outing.inquiry.findings
 }

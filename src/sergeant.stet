@@ -2,13 +2,12 @@
 import ./clock { Minute }
 import ./inquiry { Inquiry }
 import ./mystery { crime_hours }
-import ./narration { statements_listed }
+import ./narration { brief_place, statements_listed }
 import ./railway { Railway }
 import ./railway_text { itinerary }
 import ./route
 import ./summing_up { Gap }
 import ./theory { Theory }
-import ./timetable { Place }
 import ./wording
 
 const no_way = "No trains could get there that day."
@@ -57,13 +56,6 @@ pub fn sum_up(inquiry: Inquiry, cited: [Int]) -> Text uses nothing {
     :out_of_reach(gap) => "{task(railway, gap)}\n{shortfall(railway, gap)}"
     :denied(hours) => "Every journey that fits the rest is at {railway.name(setting.scene)} at "
       + "{narration.listed(hours.map(clock.format), "or")}, which the suspect denied."
-  }
-}
-
-fn brief_place(railway: Railway, place: Place) -> Text {
-  match place {
-    :station(station) => "at {railway.name(station)}"
-    :train(train) => "on train {train}"
   }
 }
 

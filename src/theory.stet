@@ -40,17 +40,8 @@ pub fn simplest(inquiry: Inquiry, hour: Minute) -> Theory? uses nothing {
 fn candidates(inquiry: Inquiry, hour: Minute) -> List<Journey> {
   claim every journey: Journey { result.has(journey) == is_theory(inquiry, hour, journey) }
 
-  inquiry.journeys_fitting([]).filter(journey => {
+  inquiry.case.journeys.filter(journey => {
     journey.place_at(hour) == :station(inquiry.case.setting.scene)
-      and belies_the_unwitnessed(inquiry, journey)
-  })
-}
-
-// A true answer would have been confirmed. That's no proof for the magistrate, but a theory has to
-// respect it.
-fn belies_the_unwitnessed(inquiry: Inquiry, journey: Journey) -> Bool {
-  inquiry.findings.all(finding => {
-    inquiry.is_confirmation(finding)
-      or not inquiry.statements[finding.checked - 1].fits(inquiry.case.setting, journey)
+      and inquiry.agrees_with_reports(journey)
   })
 }
