@@ -29,18 +29,21 @@ const answer_help = """
     B       "I was at the station that begins with B"
     12      "I was on train 12"
     hint    see a false itinerary that you could keep to
+    undo    take back the last train of your real journey
     notes, timetable, rules, help, quit
   Free at any time:
     route B 12:30 E   the quickest way to E, from B or from a train at 12:30
   """
 
 pub fn play(edit player: Player, edit rng: Rng, take case: Case) -> Ending {
-  truth = make_journey(edit player, edit rng, case)
+  say("First, your secret journey. You have to {errand(case.setting)}.")
+  say(journey_help)
+  var truth = make_journey(edit player, edit rng, Outing.new(case))
   say(real_journey(case.setting, truth))
   var duel = Duel.new(case, truth)
   say("The Inspector takes down your statement.\n{narration.latest_statement(duel.inquiry)}")
   say(answer_help)
-  face_the_detective(edit player, edit duel, truth) catch inquiry.Refusal(refusal) {
+  face_the_detective(edit player, rng, edit duel, edit truth) catch inquiry.Refusal(refusal) {
     panic("the detective broke a rule: {refusal.message}")
   }
 }
@@ -54,13 +57,10 @@ fn real_journey(setting: Setting, journey: Journey) -> Text {
   "Your real journey, which the Inspector can't see:\n{itinerary(setting.railway, journey)}"
 }
 
-fn make_journey(edit player: Player, edit rng: Rng, case: Case) -> Journey {
-  claim if succeeds { case.setting.could_be_real(result) }
+fn make_journey(edit player: Player, edit rng: Rng, take outing: Outing) -> Journey {
+  claim if succeeds { (old outing.inquiry).could_be_real(result) }
 
-  setting = case.setting
-  say("First, your secret journey. You have to {errand(setting)}.")
-  say(journey_help)
-  var outing = Outing.new(case)
+  setting = outing.inquiry.case.setting
   loop {
     words = player.reply(journey_prompt(setting, outing))
     match words {
@@ -83,6 +83,23 @@ fn make_journey(edit player: Player, edit rng: Rng, case: Case) -> Journey {
       return outing.so_far
     }
   }
+}
+
+// Takes back the last train, and returns the journey that the player makes from there.
+fn think_back(edit player: Player, rng: Rng, inquiry: Inquiry, take truth: Journey) -> Journey {
+  proved require inquiry.could_be_real(truth)
+
+  claim if succeeds { inquiry.could_be_real(result) }
+
+  say("The Inspector waits while you think back.")
+  var outing = Outing.reopen(inquiry, truth)
+  outing.undo()
+
+  // `auto` draws from a copy, or making the same journey again could change a later `auto`.
+  var draws = copy rng
+  journey = make_journey(edit player, edit draws, outing)
+  say(real_journey(inquiry.case.setting, journey))
+  journey
 }
 
 fn journey_prompt(setting: Setting, outing: Outing) -> Text {
@@ -132,7 +149,14 @@ fn you_were_seen(setting: Setting, fact: Whereabouts) -> Text {
   "You were seen {narration.brief_place(setting.railway, fact.place)} at {clock.format(fact.time)}"
 }
 
-fn face_the_detective(edit player: Player, edit duel: Duel, truth: Journey) -> Ending {
+fn face_the_detective(
+  edit player: Player,
+  rng: Rng,
+  edit duel: Duel,
+  edit truth: Journey,
+) -> Ending {
+  proved require duel.is_about(truth)
+
   // Every move is the one that the detective chose from the public record.
   claim before Duel.record_answer(now, answer) {
     detective.next_move(now.inquiry) == :ask(answer.time)
@@ -155,7 +179,9 @@ fn face_the_detective(edit player: Player, edit duel: Duel, truth: Journey) -> E
   loop {
     match detective.next_move(duel.inquiry) {
       :ask(time) => {
-        duel.record_answer(hear_answer(edit player, duel.inquiry, truth, time))
+        answer = hear_answer(edit player, rng, duel.inquiry, edit truth, time)
+        duel.revise_journey(truth)
+        duel.record_answer(answer)
         say(narration.latest_statement(duel.inquiry))
       }
       :check(number) => {
@@ -177,17 +203,28 @@ fn face_the_detective(edit player: Player, edit duel: Duel, truth: Journey) -> E
   }
 }
 
-fn hear_answer(edit player: Player, inquiry: Inquiry, truth: Journey, time: Minute) -> Whereabouts {
+// The player may go back and change the real journey before answering.
+fn hear_answer(
+  edit player: Player,
+  rng: Rng,
+  inquiry: Inquiry,
+  edit truth: Journey,
+  time: Minute,
+) -> Whereabouts {
+  proved require inquiry.could_be_real(truth)
+
   claim if succeeds { result.time == time }
+  claim inquiry.could_be_real(truth)
 
   setting = inquiry.case.setting
   running = setting.railway.timetable.hops_under_way(time).map(hop => hop.train).sorted()
-  really = narration.place(setting.railway, Whereabouts { time, place: truth.place_at(time) })
   loop {
+    really = narration.place(setting.railway, Whereabouts { time, place: truth.place_at(time) })
     words =
       player.reply("\"Where were you at {clock.format(time)}?\"\n(Really, you were {really}.)")
     match words {
       ["hint"] => say(hint(inquiry, truth, time))
+      ["undo"] => truth = think_back(edit player, rng, inquiry, truth)
       ["notes"] => say("{narration.notebook(inquiry)}\n\n{real_journey(setting, truth)}")
       else => match wording.place(setting.railway, words) {
         some(:train(train)) if not running.has(train) => {

@@ -46,6 +46,8 @@ pub fn Duel.record_answer(edit self, answer: Whereabouts) {
   @inquiry.record_answer(answer)
 }
 
+pub spec fn Duel.is_about(self, truth: Journey) -> Bool { @truth == truth }
+
 // Puts another real journey behind the same record. What the constable has reported has to stay
 // true.
 pub fn Duel.revise_journey(edit self, truth: Journey) {

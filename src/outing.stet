@@ -41,7 +41,7 @@ pub fn Outing.new(case: Case) -> Outing {
 }
 
 // Opens a finished journey again, once the questions have begun.
-pub fn Outing.reopen(inquiry: Inquiry, truth: Journey) -> Outing {
+pub fn Outing.reopen(inquiry: Inquiry, take truth: Journey) -> Outing {
   proved require inquiry.could_be_real(truth)
 
   claim identical(result.inquiry, inquiry) and result.so_far == truth
