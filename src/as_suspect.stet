@@ -85,11 +85,11 @@ fn make_journey(edit player: Player, edit rng: Rng, take outing: Outing) -> Jour
   }
 }
 
-// Takes back the last train, and returns the journey that the player makes from there.
-fn think_back(edit player: Player, rng: Rng, inquiry: Inquiry, take truth: Journey) -> Journey {
+// Takes back the last train, and has the player finish the real journey again from there.
+fn think_back(edit player: Player, rng: Rng, inquiry: Inquiry, edit truth: Journey) {
   proved require inquiry.could_be_real(truth)
 
-  claim if succeeds { inquiry.could_be_real(result) }
+  claim inquiry.could_be_real(truth)
 
   say("The Inspector waits while you think back.")
   var outing = Outing.reopen(inquiry, truth)
@@ -97,9 +97,8 @@ fn think_back(edit player: Player, rng: Rng, inquiry: Inquiry, take truth: Journ
 
   // `auto` draws from a copy, or making the same journey again could change a later `auto`.
   var draws = copy rng
-  journey = make_journey(edit player, edit draws, outing)
-  say(real_journey(inquiry.case.setting, journey))
-  journey
+  truth = make_journey(edit player, edit draws, outing)
+  say(real_journey(inquiry.case.setting, truth))
 }
 
 fn journey_prompt(setting: Setting, outing: Outing) -> Text {
@@ -168,6 +167,13 @@ fn face_the_detective(
       or (detective.next_move(now.inquiry) == :release and cited.is_empty())
   }
 
+  // However often the player goes back, only an answer spends a question, and none is lost.
+  claim before Duel.record_answer(_, answer) { last hear_answer returned heard and heard == answer }
+  claim (old duel.inquiry.statements).is_prefix_of(duel.inquiry.statements)
+
+  // The duel goes by the journey that was made last.
+  claim if succeeds { duel.is_about(truth) and result.truth == truth }
+
   // The rules refuse none of them, and an alibi that could be broken at the end is broken.
   claim never fails inquiry.Refusal
   claim if succeeds {
@@ -224,7 +230,7 @@ fn hear_answer(
       player.reply("\"Where were you at {clock.format(time)}?\"\n(Really, you were {really}.)")
     match words {
       ["hint"] => say(hint(inquiry, truth, time))
-      ["undo"] => truth = think_back(edit player, rng, inquiry, truth)
+      ["undo"] => think_back(edit player, rng, inquiry, edit truth)
       ["notes"] => say("{narration.notebook(inquiry)}\n\n{real_journey(setting, truth)}")
       else => match wording.place(setting.railway, words) {
         some(:train(train)) if not running.has(train) => {

@@ -74,7 +74,16 @@ fn unmet_demand(inquiry: Inquiry, guilty: [Journey]) -> Demand? {
 
   if guilty.is_empty() { return :errand }
   var left = copy guilty
-  for finding in inquiry.findings {
+  for at, finding in inquiry.findings {
+    invariant not left.is_empty()
+    invariant every journey: Journey {
+      left.has(journey)
+        == (guilty.has(journey) and every earlier in inquiry.findings[..at] {
+          earlier.fact.fits(journey)
+            and not (inquiry.unwitnessed_answer(earlier) is some(lie) and lie.fits(journey))
+        })
+    }
+
     left.retain(journey => finding.fact.fits(journey))
     if left.is_empty() { return :sighting(finding.fact) }
     said = inquiry.unwitnessed_answer(finding) else continue
@@ -82,6 +91,7 @@ fn unmet_demand(inquiry: Inquiry, guilty: [Journey]) -> Demand? {
     if left.is_empty() { return :lie(finding.checked) }
   }
 
+  prove guilty.has(left[0]) and inquiry.agrees_with_reports(left[0])
   none
 }
 
@@ -114,6 +124,12 @@ pub fn Outing.departures(self) -> List<Hop> {
   }
 
   next_hops = @completions().filter_map(journey => journey.hops.get(@so_far.hops.size))
+  prove every journey in @completions() {
+    if journey.hops.get(@so_far.hops.size) is some(hop) {
+      @guilty.has(journey) and (@so_far.hops + [hop]).is_prefix_of(journey.hops)
+    }
+  }
+
   Set.of(next_hops).keys().sorted_by(hop => hop.departs)
 }
 
