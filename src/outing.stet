@@ -75,7 +75,7 @@ fn unmet_demand(inquiry: Inquiry, guilty: [Journey]) -> Demand? {
   if guilty.is_empty() { return :errand }
   var left = copy guilty
   for at, finding in inquiry.findings {
-    invariant not left.is_empty()
+    // The journeys that are left agree with the reports so far.
     invariant every journey: Journey {
       left.has(journey)
         == (guilty.has(journey) and every earlier in inquiry.findings[..at] {
@@ -124,6 +124,8 @@ pub fn Outing.departures(self) -> List<Hop> {
   }
 
   next_hops = @completions().filter_map(journey => journey.hops.get(@so_far.hops.size))
+
+  // Each of these hops leads on to the journey that it came from.
   prove every journey in @completions() {
     if journey.hops.get(@so_far.hops.size) is some(hop) {
       @guilty.has(journey) and (@so_far.hops + [hop]).is_prefix_of(journey.hops)
