@@ -30,7 +30,11 @@ MUST_SEE = [
     "was a lie", "Not yet.", "That train left", "can't catch it", "After that, you couldn't",
     "The quickest way to", NO_WAY, "Give a station", "ruled out", "would be a lie", "would be lies",
     "can't have been both", "too late", "to change to train", "which the suspect denied",
+    "while you think back", "leaves no way to finish", "but it found no witness",
 ]
+
+# Games that reach the sixth question with a report that hems the journey in, as few random ones do.
+HEMMED_IN = [(777, "10 f; 23 a; done; 10; a; a; a; a"), (3, "auto; a; 13; b; 18; b"), (3, "auto; b; b; 13; b; b")]
 
 
 def minutes(text):
@@ -39,6 +43,10 @@ def minutes(text):
 
 def clock(time):
     return f"{time // 60:02}:{time % 60:02}"
+
+
+def where(place):
+    return f"on train {place}" if place.isdigit() else f"at {place}"
 
 
 def listed(items, conjunction):
@@ -71,6 +79,7 @@ class Game:
         self.typed, self.text, self.advice = "", "", ""
         self.curiosity = random.Random(f"{number} {role}")
         self.lies_needed = []
+        self.repeats = []  # Where in `typed` and `text` the same journey was made again.
         self.read()
         self.change = {name: int(n) for name, n in re.findall(r"(\w+) +(\d+) minutes to change", self.text)}
         self.calls = defaultdict(list)
@@ -243,9 +252,6 @@ class Game:
 
     def summing_up(self, cited):
         """What the summing-up has to say, and the journeys that it may show."""
-        def where(place):
-            return f"on train {place}" if place.isdigit() else f"at {place}"
-
         said = sorted(self.answers()[number] for number in cited if number != 1)
         facts = dict([(START, self.home), *self.facts()])
         for time, place in said:
@@ -280,11 +286,31 @@ class Game:
         at_scene = any(self.place_at(ridden, hour) == self.scene for hour in CRIME_HOURS)
         return at_scene and self.place_at(ridden, END) == self.arrested_at
 
-    def can_finish(self, ridden):
-        return self.is_errand_done(ridden) or self.can_go_on(ridden)
+    def demands_met(self, ridden):
+        """How far the journey gets through the errand, the sightings and the unwitnessed answers."""
+        if not self.is_errand_done(ridden):
+            return 0
+        if any(self.place_at(ridden, time) != place for time, place in self.facts()):
+            return 1
+        unwitnessed = [self.answers()[number] for number, is_confirmed, _ in self.reports() if not is_confirmed]
+        return 2 if any(self.place_at(ridden, time) == place for time, place in unwitnessed) else 3
 
-    def can_go_on(self, ridden):
-        return any(self.can_finish(ridden + [ride]) for ride in self.rides_from(ridden))
+    def can_stay(self, ridden):
+        return self.demands_met(ridden) == 3
+
+    def can_finish(self, ridden, demands=3):
+        return self.demands_met(ridden) >= demands or any(
+            self.can_finish(ridden + [ride], demands) for ride in self.rides_from(ridden))
+
+    def departures(self, ridden):
+        return {(ride[0], clock(ride[2])) for ride in self.rides_from(ridden) if self.can_finish(ridden + [ride])}
+
+    def unmet_demand(self, met):
+        """What a refusal has to say, if only this many demands can be met."""
+        if met == 0:
+            return f"be at {self.scene} at 11:00"
+        [(number, _, (time, place))] = self.reports()
+        return f"You were seen {where(place)} at {clock(time)}" if met == 1 else f"{number} would be true"
 
     def fewest_to_cite(self):
         """The size of the smallest accusation that would win, or None if none would."""
@@ -296,8 +322,8 @@ class Game:
         return None
 
     def itinerary(self, heading):
-        """Checks the rides under a heading against the timetable, and returns where they put you."""
-        section = self.text.split(heading)[1].split("\n\n")[0]
+        """Checks the rides under the latest such heading against the timetable, and returns where they put you."""
+        section = self.text.rsplit(heading, 1)[1].split("\n\n")[0]
         places, station, ready = {}, self.home, START
         for train, departs, origin, arrives, to in re.findall(RIDE, section):
             departs, arrives = minutes(departs), minutes(arrives)
@@ -401,9 +427,25 @@ def play_detective(game, rng):
     return game.finish(cited)
 
 
-def make_journey(game, rng):
+def without_last_train(ridden):
+    kept = list(ridden)
+    while kept and kept[-1][0] == ridden[-1][0]:
+        kept.pop()
+    return kept
+
+
+def judge_journey_prompt(game, ridden, reply):
+    *_, station, now = ridden[-1] if ridden else (game.home, START)
+    assert f"It's {clock(now)}, and you're at {station}." in reply
+    offered, possible = re.findall(rf"train (\d+) leaves at {TIME}", reply), game.departures(ridden)
+    assert set(offered) <= possible
+    assert [time for _, time in offered] == sorted(time for _, time in possible)[:5]
+    assert ("or done?" in reply) == game.can_stay(ridden)
+
+
+def make_journey(game, rng, ridden):
     """Types rides, good and bad, until the secret journey is made. Returns the last reply."""
-    ridden, is_over = [], False
+    is_over = False
     while not is_over:
         rides = {f"{ride[0]} {ride[3]}": ride for ride in game.rides_from(ridden)}
         stray = f"{rng.choice(list(game.calls))} {rng.choice(list(game.change))}"
@@ -413,28 +455,67 @@ def make_journey(game, rng):
         [typed] = rng.choices([ride, dash, stray, "undo", "done", "auto"], weights=[60, 15, 10, 4, 10, 1])
         reply = game.send(typed)
         if typed == "undo":
-            last = ridden[-1:]
-            while ridden and ridden[-1][0] == last[0][0]:
-                ridden.pop()
+            ridden = without_last_train(ridden)
         elif typed in rides and game.can_finish(ridden + [rides[typed]]):
-            ridden.append(rides[typed])
+            ridden = ridden + [rides[typed]]
+        elif typed in rides:
+            met = sum(game.can_finish(ridden + [rides[typed]], demands) for demands in (1, 2))
+            assert game.unmet_demand(met) in reply
+        elif typed == "done" and not game.can_stay(ridden):
+            assert game.unmet_demand(game.demands_met(ridden)) in reply
         is_over = typed == "auto" or (
-            game.is_errand_done(ridden) and (typed == "done" or not game.can_go_on(ridden)))
+            game.can_stay(ridden) and (typed == "done" or not game.departures(ridden)))
         assert is_over == ("Your real journey" in reply)
-        *_, station, now = ridden[-1] if ridden else (game.home, START)
-        assert is_over or f"It's {clock(now)}, and you're at {station}." in reply
+        if not is_over:
+            judge_journey_prompt(game, ridden, reply)
+    now = ridden[-1][4] if ridden else START
     made = game.itinerary("Your real journey")
+    assert game.can_stay(rides_in(reply))
     for time in range(START, now if typed == "auto" else END, 30):
         assert made(time) == game.place_at(ridden, time)
     return reply
 
 
+def go_back(game, rng):
+    """Types undo at a question, and makes the same journey or a random one. Returns the last reply."""
+    typed, text = len(game.typed), len(game.text)
+    record = game.answers(), game.reports(), game.find(f"Where were you at {TIME}")[-1]
+    was = rides_in(game.text.rsplit("Your real journey", 1)[1].split("\n\n")[0])
+    reply = game.send("undo")
+    assert reply.startswith("\nThe Inspector waits while you think back.\n\nIt's ")
+    judge_journey_prompt(game, without_last_train(was), reply)
+    if rng.random() < 0.3:
+        reply = game.send(f"{was[-1][0]} {was[-1][3]}")
+        reply = game.send("done") if game.departures(was) else reply
+        assert rides_in(reply) == was
+    else:
+        reply = make_journey(game, rng, without_last_train(was))
+    assert re.fullmatch(r'\nYour real journey.*\n(  train.*\n)+\n"Where were you.*\n\(Really.*\n', reply)
+    assert record == (game.answers(), game.reports(), game.find(f"Where were you at {TIME}")[-1])
+    if rides_in(reply) == was:
+        game.repeats.append((slice(typed, len(game.typed)), slice(text, len(game.text))))
+    return reply
+
+
+def replay_without_repeats(game):
+    typed, text = list(game.typed), list(game.text)
+    for lines, replies in reversed(game.repeats):
+        del typed[lines], text[replies]
+    straight = subprocess.run(game.command, input="".join(typed), capture_output=True, text=True)
+    assert straight.stdout == "".join(text), "making the same journey again changed the game"
+
+
 def play_suspect(game, rng):
     places = list(game.change) + list(game.calls)
-    reply = make_journey(game, rng)
+    reply = make_journey(game, rng, [])
+    second_thoughts = random.Random(str(game.command[1:]))
     truth = game.itinerary("Your real journey")
     while asked := re.search(f"Where were you at {TIME}", reply):
         assert re.search(rf"Really, you were {PLACE}", reply)[1] == truth(minutes(asked[1]))
+        if second_thoughts.random() < (0.8 if game.reports() else 0.15):
+            reply = go_back(game, second_thoughts)
+            truth = game.itinerary("Your real journey")
+            continue
         answers = game.answers()
         story = [1, *answers]
         assert game.fewest_to_cite() is None
@@ -467,6 +548,7 @@ def play_suspect(game, rng):
     assert len(cited) == (game.fewest_to_cite() or 0)
     assert cited or (len(game.answers()), len(game.reports())) == (6, 2)
     assert all(truth(time) == game.itinerary("WHAT REALLY HAPPENED")(time) for time in range(START, END, 30))
+    replay_without_repeats(game)
     return game.finish(cited)
 
 
@@ -486,6 +568,16 @@ def main():
             seen.update(phrase for phrase in MUST_SEE if game.find(re.escape(phrase)) or phrase in game.advice)
         print(f"as the {role}: {broken} of {cases} alibis were broken")
         assert 0 < broken < cases, "both verdicts should have been refereed"
+    for number, opening in HEMMED_IN:
+        game, rng = Game(number, "suspect"), random.Random(opening)
+        for line in opening.split("; "):
+            game.send(line)
+        for _ in range(10):
+            go_back(game, rng)
+        game.send("quit")
+        assert game.process.wait() == 0
+        replay_without_repeats(game)
+        seen.update(phrase for phrase in MUST_SEE if phrase in game.text)
     print(dict(seen))
     assert set(seen) == set(MUST_SEE), f"never came up: {set(MUST_SEE) - set(seen)}"
 

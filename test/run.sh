@@ -31,3 +31,12 @@ grep -q 'WHAT REALLY HAPPENED' out
 } | "$PROGRAM" --case 2 --as detective > out
 test "$(grep -c -e '^Give a station' -e '^The crime was at' out)" = 4
 test "$(grep -c -e '^The quickest way to' -e "^The Sergeant's theories" out)" = 400
+
+# Going back a thousand times at the sixth question, after the constable has reported.
+{
+  printf '10 f\n23 a\ndone\n10\na\na\na\na\n'
+  yes 'undo auto' | head -n 1000 | tr ' ' '\n'
+  printf 'a\n'
+} | "$PROGRAM" --case 777 --as suspect > out
+test "$(grep -c '^"Where were you at 13:00' out)" = 1001
+grep -q '^  7\. "At 13:00 I was at Amberly' out
