@@ -299,8 +299,9 @@ class Game:
         return self.demands_met(ridden) == 3
 
     def can_finish(self, ridden, demands=3):
-        return self.demands_met(ridden) >= demands or any(
-            self.can_finish(ridden + [ride], demands) for ride in self.rides_from(ridden))
+        aboard = [ridden + [ride] for ride in self.rides_from(ridden) if ride[0] == ridden[-1][0]]
+        return any(self.demands_met(journey) >= demands
+                   for start in [ridden, *aboard] for journey in self.journeys_after(start))
 
     def departures(self, ridden):
         return {(ride[0], clock(ride[2])) for ride in self.rides_from(ridden) if self.can_finish(ridden + [ride])}
