@@ -36,6 +36,11 @@ and there are `undo`, `auto` and `done`. Then answer each question with a statio
 number. `hint` shows a false itinerary that you could keep to, or warns you that there's none left.
 Keep your story close to the truth.
 
+If you've left yourself no good lie, type `undo` at a question. It takes back the last train of your
+real journey, and once you've finished the journey again, you get the same question. Your answers so far
+stand. So does a report that the constable has already made: the new journey has to fit the sighting,
+and an answer that found no witness has to stay a lie.
+
 `timetable`, `rules`, `notes`, `help` and `quit` work throughout a game.
 
 ## The Sergeant
@@ -68,6 +73,9 @@ Proved:
   changes nothing.
 - The real journey is a timetabled one that takes in the crime, whoever made it. While you make yours,
   there's always a way to finish it, and a refused ride changes nothing.
+- Going back spends no question, and loses or changes no answer or finding. The new journey fits every
+  sighting, and makes false each answer that found no witness. The ending is given the last journey that
+  you made, and making the same one again leaves the duel as it was.
 - The computer detective accuses whenever it can win, and never otherwise. Until then it asks five
   questions, checks, asks the sixth and checks again. The game makes just the moves that it chose.
 - Of the questions still open, it asks one whose worst answer leaves the fewest journeys that fit the
@@ -101,12 +109,15 @@ what's true if the game carries on, and not that it never crashes or hangs. So t
 - reading commands, and that the game acts on the very time, statements, ride, route or answer that you
   typed
 - that every broken alibi gets a summing-up, and how a journey's trains are counted to settle a tie
-- that after you ask the Sergeant, the game prints just what it would have
+- that after you ask the Sergeant, or go back and make the same journey, the game prints just what it
+  would have
+- that `undo` at a question takes back one train, and which reason is given for refusing a ride or `done`
 - that a ride is accepted whenever you could catch it and still finish the journey
 - which answers the computer checks, which journey it plans, and how near the truth it keeps its lies
 - all that's printed, including hints, the Sergeant's words, and the ending's lies, hour, missed
   citation and too-tight change
 
-test/referee.py plays whole games in both parts, making the secret journey a train at a time. It judges
-the rides, questions, findings, routes, theories, verdicts and endings again from the printed timetable
-alone, and replays each game without the Sergeant.
+test/referee.py plays whole games in both parts, making the secret journey a train at a time and going
+back on it. It judges the rides, questions, findings, routes, theories, verdicts and endings again from
+the printed timetable alone. It replays each game without the Sergeant, and without any going back that
+ended in the same journey.
