@@ -29,7 +29,7 @@ that question and that check give you enough to accuse:
     11:00 at Amberly.
 
 Rarely, no check can win. The computer suspect only prefers a journey that a check could catch, and in
-about one case in 5,000, such as case 1646, it settles for one that none can.
+about one case in 4,000, such as case 1646, it settles for one that none can.
 
 **As the suspect,** first make your journey: `11 A` takes train 11 to the station that begins with A,
 and there are `undo`, `auto` and `done`. Then answer each question with a station's letter or a train's
@@ -62,48 +62,56 @@ When an alibi is broken, the ending says why. After `accuse 2` above:
 
 ## How sure it is
 
-Proved:
+The proofs start from a command that's been read, and stop before anything is put into words. They say
+what's true if the game carries on, and not that it never crashes or hangs.
+
+Proved of the rules:
 - An alibi is broken exactly when no timetabled journey fits the cited statements and the verified
   facts, counting the minutes needed to change trains.
 - Every verified fact is true, and an alibi is never broken unless a cited statement is a lie.
 - Checking a true answer confirms it, and checking a false one gives the true place half an hour
-  later. Nothing else that a duel puts in the public record comes from the real journey.
-- No inquiry has more than six answers or two checks, and no accusation cites more than three
-  statements. A question, check or accusation is refused only if it breaks the rules, and a refusal
-  changes nothing.
+  later. A check adds nothing else to the notes.
+- The detective gets at most six answers and two checks, and cites at most three statements. A question,
+  check or accusation is refused only if it breaks the rules, and a refusal changes nothing.
 - The real journey is a timetabled one that takes in the crime, whoever made it. While you make yours,
   there's always a way to finish it, and a refused ride changes nothing.
-- Going back spends no question, and loses or changes no answer or finding. The new journey fits every
-  sighting, and makes false each answer that found no witness. The ending is given the last journey that
-  you made, and making the same one again leaves the duel as it was.
-- The computer detective accuses whenever it can win, and never otherwise. Until then it asks five
-  questions, checks, asks the sixth and checks again. The game makes just the moves that it chose.
-- Of the questions still open, it asks one whose worst answer leaves the fewest journeys that fit the
-  story, with each journey counted once. Between equals, it takes one nearest 13:00.
-- The computer suspect never contradicts its own statements. A cover story is an innocent journey that
-  fits as many of the statements as any does, and then as many of the findings.
-- A route can be made, counting changes, and none arrives sooner, or as soon by fewer trains. The
-  Sergeant finds one whenever there is one.
+- Going back spends no question, and loses or changes no answer or constable's report. The real journey
+  still fits every sighting, and an answer that found no witness is still a lie. That the game then goes
+  by your new journey, and not the old one, is only tested.
+
+Proved of the computer players:
+- The detective accuses whenever it can win, and never otherwise. Until then it asks five questions,
+  checks, asks the sixth and checks again.
+- It asks the question whose worst answer leaves the fewest journeys that fit all that's been said and
+  verified. Between equals, it takes one nearest 13:00.
+- The suspect never contradicts its own statements. Its story is a timetabled journey that misses the
+  crime. No other such journey fits more of the statements, or as many and more of the sightings.
+
+Proved of the Sergeant:
+- A route is found whenever there is one. It can be made, counting changes, and none arrives sooner, or
+  as soon by fewer trains.
 - A theory is a timetabled journey that's at the scene on its hour, fits the verified facts, and makes
-  false each answer that found no witness. None has fewer lies, or as few with lower numbers, or the
-  same lies and fewer trains. An hour is ruled out only if it has no theory.
-- The Sergeant never rules out the real hour, nor says that it needs more lies than were told. Asking
-  for a theory leaves the duel as it was.
-- A summing-up gives the first of its three reasons that applies, and that reason is true of the cited
-  answers and the verified facts: the earliest two places at one time, the first clue that's out of
-  reach, or the fewest hours on which the denial fails. The journey that it shows keeps to the earlier
-  clues, and none that does gets there sooner. It really is too late, so long as trains take under half
-  an hour between stations.
+  false each answer that found no witness. None has fewer lies. Ties go to the lowest statement numbers,
+  and then to the fewest trains.
+- An hour is ruled out only if it has no theory. The real hour is never ruled out, nor said to need more
+  lies than were told.
+- Asking for a theory spends nothing, and changes neither the notes nor the real journey.
+- A summing-up goes by the clues, which are the cited answers and the verified facts. It gives the first
+  of these reasons that's true:
+  1. An answer and a fact put the suspect in two places at once. It names the earliest such pair.
+  2. A clue can't be reached after the earlier ones. It names the first such clue, and shows the quickest
+     way there that keeps to the earlier ones, if there's any. That way really is too late, so long as
+     trains take under half an hour between stations.
+  3. Every journey that fits the clues is at the scene on one of the five hours. It names the fewest
+     hours that show it.
 
-Enforced by the compiler: the computer detective and the Sergeant are given only the public record,
-which doesn't hold the true journey, and they can't read input or anything else outside it.
+Enforced by the compiler: the computer detective and the Sergeant are given only the timetable and the
+detective's notes. They can't read the real journey, your input or anything else.
 
-Checked as each case is made, and proved to hold from then on: it has at least 40 false itineraries and
-40 guilty journeys, and the crime could be on any of the five hours. A railway that falls short is
-drawn again.
+Checked as each case is made: it has at least 40 false itineraries and 40 guilty journeys, and the crime
+could be on any of the five hours. A railway that falls short is drawn again.
 
-The proofs start from a command that's been read, and stop before anything is put into words. They say
-what's true if the game carries on, and not that it never crashes or hangs. So these are only tested:
+Only tested:
 - that a good case is always found, and that its trains keep within the day and off the half hours, and
   take under half an hour between stations
 - reading commands, and that the game acts on the very time, statements, ride, route or answer that you
@@ -114,8 +122,8 @@ what's true if the game carries on, and not that it never crashes or hangs. So t
 - that `undo` at a question takes back one train, and which reason is given for refusing a ride or `done`
 - that a ride is accepted whenever you could catch it and still finish the journey
 - which answers the computer checks, which journey it plans, and how near the truth it keeps its lies
-- all that's printed, including hints, the Sergeant's words, and the ending's lies, hour, missed
-  citation and too-tight change
+- all that's printed, including hints, the Sergeant's words, and the ending's lies, hour, citation that
+  would have won, and change of trains that was too tight
 
 test/referee.py plays whole games in both parts, making the secret journey a train at a time and going
 back on it. It judges the rides, questions, findings, routes, theories, verdicts and endings again from
