@@ -29,3 +29,37 @@ For the owner to decide. None of these breaks the spec, and README.md or NOTES.m
 README.md called it proved that the ending is given the last journey made. The game does that, but the
 claims don't say so: in a scratch copy where going back printed the new journey and sometimes kept the
 old one, the claims of that function and its callers were still proved. README.md now calls it tested.
+
+## 2027-01-09, a second look, where the review above didn't go
+
+No bug found.
+
+What was tried, on the built game:
+- **Games print what they did before,** as both tickets ask. 3,000 games, half in each part and with case
+  numbers up to 2^63, were compared with builds from before `undo` and before the Sergeant. Only the new
+  lines of help and the summing-up differ.
+- **Going back leaves nothing of the old journey.** In 971 games the whole journey was taken back and made
+  afresh, before or after the constable's report. From there on, each printed just what a game does that
+  makes the new journey from the start.
+- **`notes` and `hint`,** which the referee hardly judges, matched a separate model at 6,500 questions: the
+  marks on checked answers, the facts, the real journey, how near the truth the hint is, and what it
+  leaves out.
+- **Impossible stories that three statements can't show.** Of cases 1 to 4,000, 18 allow one in the first
+  five answers. One was played in each. Every hint warned of it, and every alibi was broken in the end.
+- **A real terminal:** Ctrl-D at a prompt, in mid-line and while going back, Ctrl-C, a hang-up, stopping and
+  resuming, resizing, arrow keys, a non-blocking terminal, and five minutes idle. Also input from a file with
+  a byte-order mark, and the game piped into itself.
+
+For the owner to decide, besides the three points above. None of these breaks the spec:
+1. **`undo` and then `auto` usually gives the same journey back.** It did in 578 of cases 1 to 1,000, and in
+   315 of those another train was on offer, as in case 3 with `auto`, `undo`, `auto`. Trying again seldom
+   helps: in 968 cases, a fourth try gave what the third did. NOTES.md says that `auto` doesn't draw afresh.
+   Should it prefer a journey other than the one just taken back?
+2. **Once the story is impossible, the hinted answer can lose at once when another wouldn't.** In case 1858,
+   ride `21 d`, `22 e`, `23 a`, `24 f`, `17 b` and `38 e`, and answer `17`, `12`, `11` and `e`. `hint` gives its
+   warning and offers Embley, on which the Inspector accuses. `f` gets past that question, though it loses
+   in the end too. It happened with 2 of 14 such hints. Should the hint prefer an answer that can't be
+   accused yet?
+3. **Two replies could confuse a newcomer.** `accuse 1 and 2` gets "There's no statement with that number."
+   when both exist, though the game itself writes "statements 1 and 2". And `help` and `notes`, which
+   README.md says work throughout a game, only repeat "Will you play the suspect or the detective?".
