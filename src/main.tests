@@ -3,6 +3,8 @@
 // In case 2, the suspect goes from Embley to Cromley, and the crime is at Amberly. The computer
 // commits it at 11:00, and says that it was at Embley all morning.
 import server/scenarios { run_command }
+import ./clock
+import ./inquiry { question_times }
 
 fn with_game(scene: fn()) { scenarios.run(main, autostart: false, scene) }
 
@@ -613,5 +615,15 @@ test "any commands, in any order, lead to an ending or an open case" (
   with_game(() => {
     played = transcript("--case 2", (lines.map(typed => Text(typed.line)) + [noise]).join("; "))
     expect played.ends_with("run with --case 2.") != played.contains("WHAT REALLY HAPPENED")
+  })
+}
+
+test "one question and one check win the cases in which the suspect's first plan is too good"
+    with scenarios {
+  with_game(() => {
+    game = "--case {each(1646, 5747, 6834)} --as detective"
+    expect question_times().any(time => {
+      printed(game, "ask {clock.format(time)}; check 2; accuse 1 2").contains("THE ALIBI IS BROKEN")
+    })
   })
 }
