@@ -10,16 +10,47 @@ import ./timetable { Journey }
 // Weighing more journeys than this makes for smaller lies, and a harder game.
 const journeys_weighed = 10
 
+// Whether the suspect could have made this journey, and one question and one check would then win.
+pub spec fn is_fair(case: Case, truth: Journey) -> Bool {
+  case.setting.could_be_real(truth)
+    and has_weak_point(case, truth, cover_story(Inquiry.new(case), truth))
+}
+
+// Whether the story lies about a time that can be asked about, and no innocent journey connects
+// that lie with where the constable would find the suspect half an hour later.
+spec fn has_weak_point(case: Case, truth: Journey, story: Journey) -> Bool {
+  opaque
+
+  any time: Minute {
+    9 * 60 < time < 17 * 60
+      and time % 30 == 0
+      and story.place_at(time) != truth.place_at(time)
+      and not connects(case, story, truth, time)
+  }
+}
+
+spec fn connects(case: Case, story: Journey, truth: Journey, time: Minute) -> Bool {
+  opaque
+
+  any journey: Journey {
+    case.setting.is_possible(journey)
+      and not case.setting.is_guilty(journey)
+      and journey.place_at(time) == story.place_at(time)
+      and journey.place_at(Minute(time + 30)) == truth.place_at(Minute(time + 30))
+  }
+}
+
 // Picks an hour for the crime, and a real journey that takes few lies to cover. For fair play, it
 // prefers one whose cover a single well-chosen check would break.
 pub fn plan_journey(edit rng: Rng, case: Case) -> Journey {
-  claim case.setting.could_be_real(result)
+  claim is_fair(case, result)
 
   guilty = case.guilty_journeys()
   scene = case.setting.scene
   hours = crime_hours.filter(hour => guilty.any(trip => trip.place_at(hour) == :station(scene)))
   hour = pick(edit rng, hours)
   in_time = guilty.filter(trip => trip.place_at(hour) == :station(scene))
+  prove every trip in in_time { case.setting.could_be_real(trip) }
   fresh = Inquiry.new(case)
   rng.sample(in_time, journeys_weighed).min_by(truth => {
     story = cover_story(fresh, truth)
@@ -66,7 +97,7 @@ spec fn hang_together(setting: Setting, statements: [Statement]) -> Bool {
 }
 
 pub fn answer(inquiry: Inquiry, truth: Journey, time: Minute) -> Whereabouts {
-  claim result.time == time
+  claim result.time == time and result.place == cover_story(inquiry, truth).place_at(time)
 
   // No answer contradicts the earlier ones, or the denial.
   claim if hang_together(inquiry.case.setting, inquiry.statements) {
@@ -95,20 +126,40 @@ pub fn answer(inquiry: Inquiry, truth: Journey, time: Minute) -> Whereabouts {
 
 // The questions that the story would answer falsely.
 fn lies(story: Journey, truth: Journey) -> List<Minute> {
+  claim every time: Minute {
+    result.has(time)
+      == (9 * 60 < time < 17 * 60
+        and time % 30 == 0
+        and story.place_at(time) != truth.place_at(time))
+  }
+
   question_times().filter(time => story.place_at(time) != truth.place_at(time))
 }
 
 fn can_be_caught(case: Case, truth: Journey, story: Journey) -> Bool {
   proved require case.setting.could_be_real(truth)
 
-  lies(story, truth).any(time => {
-    var rehearsal = Duel.new(case, truth)
-    {
-      rehearsal.record_answer(Whereabouts { time, place: story.place_at(time) })
-      _ = rehearsal.check(2)
-      rehearsal.accuse([1, 2]).verdict is :broken
-    } catch _ {
-      panic("a new duel has a question and a check to spend")
-    }
-  })
+  claim result == has_weak_point(case, truth, story)
+
+  times = lies(story, truth)
+  prove has_weak_point(case, truth, story)
+    == any time in times { not connects(case, story, truth, time) }
+  times.any(time => is_caught_at(case, truth, story, time))
+}
+
+// Plays out asking about this time first, `check 2` and `accuse 1 2`.
+fn is_caught_at(case: Case, truth: Journey, story: Journey, time: Minute) -> Bool {
+  proved require case.setting.could_be_real(truth)
+  proved require 9 * 60 < time < 17 * 60 and story.place_at(time) != truth.place_at(time)
+
+  claim result == not connects(case, story, truth, time)
+
+  var rehearsal = Duel.new(case, truth)
+  {
+    rehearsal.record_answer(Whereabouts { time, place: story.place_at(time) })
+    _ = rehearsal.check(2)
+    rehearsal.accuse([1, 2]).verdict is :broken
+  } catch _ {
+    panic("a new duel has a question and a check to spend")
+  }
 }
