@@ -26,6 +26,8 @@
 11. Asking the Sergeant costs nothing, and the game goes on just as if I hadn't asked.
 12. Going back spends no question, and never loses or changes an answer that I've given.
 13. If I make the same journey again, the game goes on just as if I hadn't gone back.
+14. As the detective, I can win every case with one well-chosen question and one check: there's a time
+    such that asking about it first, `check 2` and `accuse 1 2` break the alibi.
 
 ## Other rules that a player would notice
 
@@ -52,7 +54,10 @@
 - If no journey fits all that's been said and verified, `hint` says so, shows the innocent one that
   comes nearest, and names the statements and sightings that it leaves out.
 - The computer suspect never contradicts its own answers, and changes the rest of its story to fit a
-  finding when it can. It prefers a journey on which one well-chosen check would catch it.
+  finding when it can.
+- The computer suspect weighs ten journeys for an hour of its choosing. If none of them keeps rule 14,
+  it makes any other that does, so the crime may fall on another of the five hours. Only a case with no
+  such journey is drawn again, alike for both parts.
 - The computer detective asks five questions, checks, asks the sixth and checks again. It accuses as
   soon as it can win, and never otherwise, citing as few statements as will do. Its "possible journeys"
   are those that fit every statement and fact, and between equal questions it takes the one nearest

@@ -28,8 +28,7 @@ that question and that check give you enough to accuse:
     The constable finds no witness for statement 2. But a porter saw the suspect at
     11:00 at Amberly.
 
-Rarely, no check can win. The computer suspect only prefers a journey that a check could catch, and in
-about one case in 4,000, such as case 1646, it settles for one that none can.
+Every case can be won like that, with one well-chosen question, `check 2` and `accuse 1 2`.
 
 **As the suspect,** first make your journey: `11 A` takes train 11 to the station that begins with A,
 and there are `undo`, `auto` and `done`. Then answer each question with a station's letter or a train's
@@ -86,6 +85,8 @@ Proved of the computer players:
   verified. Between equals, it takes one nearest 13:00.
 - The suspect never contradicts its own statements. Its story is a timetabled journey that misses the
   crime. No other such journey fits more of the statements, or as many and more of the sightings.
+- The suspect's real journey can be caught. There's a time about which its first answer would be a lie,
+  and no journey that misses the crime fits both that answer and its true place half an hour later.
 
 Proved of the Sergeant:
 - A route is found whenever there is one. It can be made, counting changes, and none arrives sooner, or
@@ -108,8 +109,9 @@ Proved of the Sergeant:
 Enforced by the compiler: the computer detective and the Sergeant are given only the timetable and the
 detective's notes. They can't read the real journey, your input or anything else.
 
-Checked as each case is made: it has at least 40 false itineraries and 40 guilty journeys, and the crime
-could be on any of the five hours. A railway that falls short is drawn again.
+Checked as each case is made: it has at least 40 false itineraries and 40 guilty journeys, the crime
+could be on any of the five hours, and the suspect has some journey that one check would catch. A railway
+that falls short is drawn again.
 
 Only tested:
 - that a good case is always found, and that its trains keep within the day and off the half hours, and
@@ -121,7 +123,7 @@ Only tested:
   would have
 - that `undo` at a question takes back one train, and which reason is given for refusing a ride or `done`
 - that a ride is accepted whenever you could catch it and still finish the journey
-- which answers the computer checks, which journey it plans, and how near the truth it keeps its lies
+- which answers the computer checks, which catchable journey it plans, and how near the truth it keeps its lies
 - all that's printed, including hints, the Sergeant's words, and the ending's lies, hour, citation that
   would have won, and change of trains that was too tight
 

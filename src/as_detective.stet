@@ -26,6 +26,8 @@ const help = """
 type NotUnderstood {}
 
 pub fn play(edit player: Player, edit rng: Rng, take case: Case) -> Ending {
+  proved require suspect.can_be_fair(case)
+
   // One question and one check would win against the journey that the game goes by.
   claim before obey(duel, truth, _) {
     duel.is_about(truth) and suspect.is_fair(duel.inquiry.case, truth)

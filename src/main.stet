@@ -4,10 +4,10 @@ import random
 import ./as_detective
 import ./as_suspect
 import ./ending_text
-import ./mystery
 import ./narration
 import ./player { Left, Player, say }
 import ./railway_text
+import ./suspect
 
 type CaseNumber = Int where it >= 1
 type Role = suspect | detective
@@ -29,7 +29,7 @@ fn choose_role(edit player: Player) -> Role {
 
 fn play(number: CaseNumber, role: Role?) {
   var rng = random.new(number)
-  case = mystery.generate(edit rng)
+  case = suspect.draw_fair_case(edit rng)
   timetable = railway_text.timetable_page(case.setting.railway)
   say("THE TIMETABLE ALIBI: case {number}")
   say(narration.rules())

@@ -627,3 +627,32 @@ test "one question and one check win the cases in which the suspect's first plan
     })
   })
 }
+
+test "such a case keeps its timetable and its crime, in both parts" with scenarios {
+  with_game(() => {
+    played = transcript("--case 1646 --as {each("suspect", "detective")}", "")
+    expect played.contains("The vicar's prize marrow was stabbed to pulp on the platform at Dalby.")
+  })
+}
+
+test "the suspect's part in such a case, and the next case, go as they always have" with scenarios {
+  with_game(() => {
+    played = printed("--case 1646 --as suspect", "auto; hint; quit")
+    expect has_paragraph(played, """
+      Your real journey, which the Inspector can't see:
+        train 31  09:55 Elmsea   -> 10:17 Bexhall
+        train 13  11:21 Bexhall  -> 11:43 Amberly
+        train 24  12:55 Amberly  -> 13:06 Dalby
+        train 26  14:27 Dalby    -> 14:50 Elmsea
+        train 28  15:39 Elmsea   -> 15:58 Fenwick
+      """)
+    expect played.contains("That would put you at Elmsea.")
+    expect printed("--case 1647 --as detective", "ask 12:00; release").trim().ends_with("""
+      WHAT REALLY HAPPENED
+        train 12  11:53 Elmsea   -> 12:08 Farleigh
+        train 17  14:24 Farleigh -> 15:03 Cromley
+        train 19  16:08 Cromley  -> 16:19 Amberly
+      The clock at Farleigh was striking 13:00.
+      """)
+  })
+}

@@ -40,9 +40,25 @@ spec fn connects(case: Case, story: Journey, truth: Journey, time: Minute) -> Bo
   }
 }
 
-// Picks an hour for the crime, and a real journey that takes few lies to cover. For fair play, it
-// prefers one whose cover a single well-chosen check would break.
+pub spec fn can_be_fair(case: Case) -> Bool {
+  any truth: Journey { is_fair(case, truth) }
+}
+
+// Draws a case, and draws again only if no journey would be fair. Both parts get their case here.
+pub fn draw_fair_case(edit rng: Rng) -> Case {
+  claim can_be_fair(result)
+
+  loop {
+    case = mystery.generate(edit rng)
+    if fair_journey(rng, case) is not none { return case }
+  }
+}
+
+// Picks an hour for the crime, and a real journey that takes few lies to cover, and whose cover a
+// single well-chosen check would break.
 pub fn plan_journey(edit rng: Rng, case: Case) -> Journey {
+  proved require can_be_fair(case)
+
   claim is_fair(case, result)
 
   guilty = case.guilty_journeys()
@@ -52,10 +68,36 @@ pub fn plan_journey(edit rng: Rng, case: Case) -> Journey {
   in_time = guilty.filter(trip => trip.place_at(hour) == :station(scene))
   prove every trip in in_time { case.setting.could_be_real(trip) }
   fresh = Inquiry.new(case)
-  rng.sample(in_time, journeys_weighed).min_by(truth => {
+  best = rng.sample(in_time, journeys_weighed).min_by(truth => {
     story = cover_story(fresh, truth)
     (not can_be_caught(case, truth, story), lies(story, truth).size)
   }) else panic("the hour was picked from these journeys")
+
+  prove in_time.has(best)
+  if is_catchable(case, best) { return best }
+
+  // Rarely, none of those weighed is fair. Any other will do, whatever its hour.
+  fair_journey(rng, case) else panic("the case has a fair journey")
+}
+
+// Journeys that are listed together are alike, so a random order finds a fair one much sooner. It's
+// drawn from a copy, so that looking changes nothing else in the game.
+fn fair_journey(rng: Rng, case: Case) -> Journey? {
+  claim (result is not none) == can_be_fair(case)
+  claim if result is some(truth) { is_fair(case, truth) }
+
+  var guilty = case.guilty_journeys(), draws = copy rng
+  draws.shuffle(edit guilty)
+  prove every truth: Journey { guilty.has(truth) == case.setting.could_be_real(truth) }
+  guilty.first_where(truth => is_catchable(case, truth))
+}
+
+fn is_catchable(case: Case, truth: Journey) -> Bool {
+  proved require case.setting.could_be_real(truth)
+
+  claim result == is_fair(case, truth)
+
+  can_be_caught(case, truth, cover_story(Inquiry.new(case), truth))
 }
 
 // The false itinerary that best keeps to what the suspect has said, then to what's been verified,
