@@ -656,3 +656,27 @@ test "the suspect's part in such a case, and the next case, go as they always ha
       """)
   })
 }
+
+test "statements can be named as the game itself names them" with scenarios {
+  with_game(() => {
+    game = "--case 2 --as detective"
+    played = printed(game, "ask 10:30; check statement 2; accuse 1 and 2")
+    expect played.contains("THE ALIBI IS BROKEN")
+    expect played == printed(game, "ask 10:30; check 2; accuse 1 2")
+  })
+}
+
+test "a check or an accusation that isn't just numbers gets the list of commands" with scenarios {
+  with_game(() => {
+    (game, asked) = ("--case 16 --as detective", "ask 13:00; ask 14:00")
+    unclear = "check two; check 2 and 3; accuse and; accuse statements; accuse 1 or 2"
+    refused = "accuse 1 and 9; check statement 1"
+    played =
+      printed(game, "{asked}; {unclear}; {refused}; check 2; check 3; accuse Statements 1, 2 and 3")
+    expect played.count("There's no statement with that number.") == 1
+    expect played == printed(
+      game,
+      "{asked}; {"help; ".repeat(5)}accuse 9; check 1; check 2; check 3; accuse 1 2 3",
+    )
+  })
+}
