@@ -75,6 +75,16 @@ fn obey(edit duel: Duel, truth: Journey, words: [Text]) -> Ending? {
     succeeds and result is none and identical(duel, old duel)
   }
 
+  // Nor does a command that's refused.
+  claim if fails { identical(duel, old duel) }
+
+  // A statement is said not to exist only if the player typed a number that no statement has.
+  claim if fails Refusal.no_such_statement {
+    any word in words {
+      parsed_int(word) is some(number) and not (1 <= number <= duel.inquiry.statements.size)
+    }
+  }
+
   match words {
     ["ask", word] => {
       time = clock.parse(word) else fail Refusal.bad_time
