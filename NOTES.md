@@ -28,6 +28,8 @@
 13. If I make the same journey again, the game goes on just as if I hadn't gone back.
 14. As the detective, I can win every case with one well-chosen question and one check: there's a time
     such that asking about it first, `check 2` and `accuse 1 2` break the alibi.
+15. The game never tells me that a statement doesn't exist when all that I named do, and a reply that
+    it refuses costs me nothing.
 
 ## Other rules that a player would notice
 
@@ -44,7 +46,10 @@
 - The crime could have been on any of the five hours, and a case has at least 40 guilty journeys and
   40 innocent ones.
 - The denial can't be checked, and counts against the suspect only if it's cited.
-- A command that's refused costs nothing. A statement that's cited twice counts once.
+- A statement that's cited twice counts once.
+- After `accuse` or `check`, "and", "statement" and "statements" are passed over. If nothing is left, or
+  a word that isn't a whole number, such as "two" or "2.", the list of commands is shown. So it is if
+  `check` is given several numbers.
 - The suspect can't take a ride that puts the crime or the arrest out of reach, or claim a train that
   wasn't running at the time. Any other impossible answer is taken down.
 - An answer or a ride can be a short sentence, such as "I was on train 12" or "take the 12 to Barrow".

@@ -61,7 +61,7 @@ When an alibi is broken, the ending says why. After `accuse 2` above:
 
 ## How sure it is
 
-The proofs start from a command that's been read, and stop before anything is put into words. They say
+The proofs mostly start from a command that's been read, and stop before anything is put into words. They say
 what's true if the game carries on, and not that it never crashes or hangs.
 
 Proved of the rules:
@@ -72,6 +72,7 @@ Proved of the rules:
   later. A check adds nothing else to the notes.
 - The detective gets at most six answers and two checks, and cites at most three statements. A question,
   check or accusation is refused only if it breaks the rules, and a refusal changes nothing.
+- You're told that there's no such statement only if you typed a number that no statement has.
 - The real journey is a timetabled one that takes in the crime, whoever made it. While you make yours,
   there's always a way to finish it, and a refused ride changes nothing.
 - Going back spends no question, and loses or changes no answer or constable's report. The real journey

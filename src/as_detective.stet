@@ -9,6 +9,7 @@ import ./player { Player, say }
 import ./sergeant
 import ./suspect
 import ./timetable { Journey }
+import ./wording
 
 const help = """
   Your commands:
@@ -91,11 +92,16 @@ fn obey(edit duel: Duel, truth: Journey, words: [Text]) -> Ending? {
       duel.record_answer(suspect.answer(duel.inquiry, truth, time))
       say(narration.latest_statement(duel.inquiry))
     }
-    ["check", word] => {
-      finding = duel.check(statement_number(word))
+    ["check", ..] => {
+      [numeral] = wording.statement_numerals(words[1..]) else fail NotUnderstood {}
+      finding = duel.check(statement_number(numeral))
       say(narration.constables_report(duel.inquiry, finding))
     }
-    ["accuse", _, ..] => return duel.accuse(Set.of(words[1..].map(statement_number)).keys())
+    ["accuse", ..] => {
+      numerals = wording.statement_numerals(words[1..])
+      if numerals.is_empty() { fail NotUnderstood {} }
+      return duel.accuse(Set.of(numerals.map(statement_number)).keys())
+    }
     ["release"] => return duel.release()
     ["notes"] => say(narration.notebook(duel.inquiry))
     ["theories"] => say(sergeant.theories(duel.inquiry))
@@ -106,4 +112,5 @@ fn obey(edit duel: Duel, truth: Journey, words: [Text]) -> Ending? {
   none
 }
 
-fn statement_number(word: Str) -> Int { word.to_int() else fail Refusal.no_such_statement }
+// A number that's too large to read is one that no statement has.
+fn statement_number(numeral: Str) -> Int { numeral.to_int() else fail Refusal.no_such_statement }

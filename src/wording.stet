@@ -1,4 +1,4 @@
-// Reads stations, trains, places, routes and hours from what the player types.
+// Reads stations, trains, places, routes, hours and statements from what the player types.
 import ./clock { Minute, day_ends, day_starts, half_hour }
 import ./mystery { crime_hours }
 import ./railway { Railway }
@@ -10,6 +10,7 @@ import ./timetable { Place, Station, TrainNumber }
 const around_a_station: List<Text> = ["i", "was", "at", "in"]
 const around_a_train: List<Text> = ["i", "was", "in", "on", "aboard", "the", "train"]
 const around_a_ride: List<Text> = ["i", "take", "the", "train", "to"]
+const around_statements: List<Text> = ["and", "statement", "statements"]
 
 fn without(words: [Text], padding: [Text]) -> List<Text> {
   words.filter(word => not padding.has(word))
@@ -58,4 +59,20 @@ pub fn crime_hour(words: [Text]) -> Minute? {
   [word] = words else return none
   hour = try clock.parse(word)
   if crime_hours.has(hour) { hour } else { none }
+}
+
+// Returns the numbers in "1 2" or "statements 1 and 2", or nothing if there's any other word. They
+// stay as text, since a number may be of any size.
+pub fn statement_numerals(words: [Text]) -> List<Text> {
+  claim every numeral in result { words.has(numeral) and parsed_int(numeral) is not none }
+
+  numerals = without(words, around_statements)
+  if numerals.all(is_whole_number) { numerals } else { [] }
+}
+
+fn is_whole_number(word: Str) -> Bool {
+  claim result == (parsed_int(word) is not none)
+
+  _ = word.parse_int() catch reason { return reason is :too_large }
+  true
 }

@@ -82,3 +82,18 @@ test "a ride ends only where the player asked to go" {
   expect ride(railway, typed("{boarding} {each("", "to")} {name}")) == (12, station_named(name))
   expect ride(railway, typed("{boarding} {each("at", "in", "from")} {name}")) is none
 }
+
+test "statements are named by their numbers, however they're padded" {
+  said = "{each("", "statement", "statements")} 1 {each("", "and", "and statement")} 2"
+  expect statement_numerals(typed(said)) == ["1", "2"]
+}
+
+test "a number that no statement could have is still a number" {
+  number = each("0", "-1", "99999999999999999999", "-99999999999999999999")
+  expect statement_numerals([number]) == [number]
+}
+
+test "any other word leaves no statement named" {
+  other = each("or", "two", "2.", "2nd", "#2", "1-2", "-", "99999999999999999999x")
+  expect statement_numerals(typed(each(other, "1 {other} 2", "99999999999999999999 {other}"))) == []
+}
