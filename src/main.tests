@@ -496,6 +496,13 @@ test "notes, route and auto work while thinking back" with scenarios {
     expect played.contains("""
       17:00, and went everywhere by train.
 
+      Statements
+        1. "I wasn't at Arnside on any of those hours."
+        2. "At 14:30 I was on train 36, between Flixby and Arnside."
+      Verified facts
+        09:00 at Flixby
+        17:00 at Embley
+
       Your real journey, which the Inspector can't see:
         train 36  14:13 Flixby   -> 14:32 Arnside
 
@@ -678,5 +685,42 @@ test "a check or an accusation that isn't just numbers gets the list of commands
       game,
       "{asked}; {"help; ".repeat(5)}accuse 9; check 1; check 2; check 3; accuse 1 2 3",
     )
+  })
+}
+
+test "notes shows the statements and sightings while the suspect thinks back" with scenarios {
+  with_game(() => {
+    played =
+      printed("--case 777 --as suspect", "10 f; 23 a; done; 10; a; a; a; a; undo; notes; 13 a")
+    expect has_paragraph(played, """
+      Statements
+        1. "I wasn't at Fenwick on any of those hours."
+        2. "At 10:30 I was on train 10, between Calder and Fenwick."
+        3. "At 12:00 I was at Amberly." (no witness)
+        4. "At 13:30 I was at Amberly."
+        5. "At 14:30 I was at Amberly."
+        6. "At 15:30 I was at Amberly."
+      Verified facts
+        09:00 at Bexhall
+        12:30 at Amberly
+        17:00 at Amberly
+
+      Your real journey, which the Inspector can't see:
+        train 10  10:03 Bexhall  -> 10:38 Fenwick
+      """)
+    expect has_paragraph(played, "After that, statement 3 would be true, but it found no witness.")
+  })
+}
+
+test "before the first question, notes shows the briefing and the journey so far" with scenarios {
+  with_game(() => {
+    expect printed("--case 3 --as suspect", "20 e; notes").contains("""
+      arrested at Barrow at 17:00, and went everywhere by train.
+
+      Your real journey, which the Inspector can't see:
+        train 20  09:49 Dalby    -> 10:02 Edgecot
+
+      It's 10:02, and you're at Edgecot.
+      """)
   })
 }
