@@ -724,3 +724,42 @@ test "before the first question, notes shows the briefing and the journey so far
       """)
   })
 }
+
+// What the suspect may type in case 777, while thinking back or at a question, without answering.
+table Detour | line: Str {
+  undo       | "undo"
+  to_fenwick | "10 f"
+  to_amberly | "23 a"
+  too_early  | "13 a"
+  done       | "done"
+  auto       | "auto"
+  hint       | "hint"
+}
+
+type AnswerCount = Int where 0 <= it <= 5
+
+// What `notes` prints after these lines, as far as the real journey.
+fn record_after(lines: [Text]) -> Text {
+  (game, typed) = ("--case 777 --as suspect", lines.join("; "))
+  (before, _) = printed(game, typed).cut_text("The case is left open.")
+  (record, _) = printed(game, "{typed}; notes")[before.size..].cut_text("Your real journey")
+  record
+}
+
+test "once the questions begin, only an answer changes the record that notes shows" (
+  answered: AnswerCount,
+  detours: [Detour; 3],
+) with scenarios {
+  with_game(() => {
+    answers: List<Text> = ["10", "a", "a", "a", "a"]
+    var lines: List<Text> = ["10 f", "23 a", "done"]
+    lines.extend(answers[..answered])
+    at_the_question = record_after(lines)
+    expect at_the_question.count(`. "`) == 1 + answered
+    lines.push("undo")
+    for detour in detours {
+      lines.push(detour.line)
+      expect record_after(lines) == at_the_question
+    }
+  })
+}
