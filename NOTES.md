@@ -81,6 +81,9 @@
 - When that journey ends, it's printed and the same question is put again, without the denial or the
   lists of commands. "Really, you were", `hint`, `notes`, later checks and the ending go by the new
   journey, so an answer that was true can become a lie, or a lie true.
+- While the suspect thinks back, even at the first question, `notes` prints what it does at a question,
+  with the real journey as far as it now goes. Before the first question, it has just the briefing and
+  the journey so far.
 - Once the constable has reported, the journey has to fit the sighting, and keep false an answer that
   found no witness. Any train can still be taken back. A ride or `done` that rules this out is refused,
   and `auto`, the trains on offer and "no further train to take" all allow for it.

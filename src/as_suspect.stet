@@ -38,7 +38,8 @@ const answer_help = """
 pub fn play(edit player: Player, edit rng: Rng, take case: Case) -> Ending {
   say("First, your secret journey. You have to {errand(case.setting)}.")
   say(journey_help)
-  var truth = make_journey(edit player, edit rng, Outing.new(case))
+  var truth =
+    make_journey(edit player, edit rng, Outing.new(case), narration.briefing(case.setting))
   say(real_journey(case.setting, truth))
   var duel = Duel.new(case, truth)
   say("The Inspector takes down your statement.\n{narration.latest_statement(duel.inquiry)}")
@@ -57,7 +58,8 @@ fn real_journey(setting: Setting, journey: Journey) -> Text {
   "Your real journey, which the Inspector can't see:\n{itinerary(setting.railway, journey)}"
 }
 
-fn make_journey(edit player: Player, edit rng: Rng, take outing: Outing) -> Journey {
+// `notes` is what that command prints above the journey so far.
+fn make_journey(edit player: Player, edit rng: Rng, take outing: Outing, notes: Str) -> Journey {
   claim if succeeds { (old outing.inquiry).could_be_real(result) }
 
   setting = outing.inquiry.case.setting
@@ -70,7 +72,7 @@ fn make_journey(edit player: Player, edit rng: Rng, take outing: Outing) -> Jour
       }
       ["auto"] => outing.complete(edit rng)
       ["undo"] => outing.undo()
-      ["notes"] => say("{narration.briefing(setting)}\n\n{real_journey(setting, outing.so_far)}")
+      ["notes"] => say("{notes}\n\n{real_journey(setting, outing.so_far)}")
       else => match wording.ride(setting.railway, words) {
         some((train, destination)) => outing.ride(train, destination) catch refusal {
           say(ride_refused(setting, refusal))
@@ -97,7 +99,7 @@ fn think_back(edit player: Player, rng: Rng, inquiry: Inquiry, edit truth: Journ
 
   // `auto` draws from a copy, or making the same journey again could change a later `auto`.
   var draws = copy rng
-  truth = make_journey(edit player, edit draws, outing)
+  truth = make_journey(edit player, edit draws, outing, narration.notebook(inquiry))
   say(real_journey(inquiry.case.setting, truth))
 }
 
