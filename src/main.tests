@@ -738,12 +738,16 @@ table Detour | line: Str {
 
 type AnswerCount = Int where 0 <= it <= 5
 
-// What `notes` prints after these lines, as far as the real journey.
+// What one more line prints in case 777, up to and including the next prompt.
+fn reply_after(typed: Str, line: Str) -> Text {
+  (before, _) = printed("--case 777", typed).cut_text("The case is left open.")
+  (after, _) = printed("--case 777", "{typed}; {line}").cut_text("The case is left open.")
+  after[before.size..]
+}
+
+// What `notes` prints after the suspect has typed these lines, as far as the real journey.
 fn record_after(lines: [Text]) -> Text {
-  (game, typed) = ("--case 777 --as suspect", lines.join("; "))
-  (before, _) = printed(game, typed).cut_text("The case is left open.")
-  (record, _) = printed(game, "{typed}; notes")[before.size..].cut_text("Your real journey")
-  record
+  reply_after("suspect; {lines.join("; ")}", "notes").cut_text("Your real journey").0
 }
 
 test "once the questions begin, only an answer changes the record that notes shows" (
@@ -805,5 +809,31 @@ test "the word \"the\" is passed over in the name of a part" with scenarios {
   with_game(() => {
     part = each("suspect", "detective", "s", "det")
     expect printed("--case 3", "the {part}") == printed("--case 3", part)
+  })
+}
+
+// Each prompt of the game, and what to type to reach it in case 777.
+table Prompt        | typed: Str {
+  part              | ""
+  first_ride        | "suspect"
+  another_ride      | "suspect; 10 f; 23 a"
+  question          | "suspect; auto"
+  thinking_back     | "suspect; 10 f; 23 a; done; 10; undo"
+  back_at_the_start | "suspect; 10 f; 23 a; done; 10; undo; undo"
+  what_next         | "detective"
+  all_spent         | "detective; ask 10; ask 11; ask 12; ask 13; ask 14; ask 15; check 2; check 3"
+}
+
+test "at every prompt, help lists the commands, and those that are common to all of them work"
+    with scenarios {
+  with_game(() => {
+    typed = each(Prompt.all).typed
+    help = reply_after(typed, "help")
+    expect help.starts_with("Your ") and help.contains("  notes, timetable, rules, help, quit\n")
+    expect ["butler", "the", "the butler did it"].all(line => reply_after(typed, line) == help)
+    expect reply_after(typed, "notes").contains("nobody counted")
+    expect reply_after(typed, "timetable").starts_with("THE TIMETABLE")
+    expect reply_after(typed, "rules").starts_with("The suspect did it")
+    expect reply_after(typed, "quit; help") == ""
   })
 }
