@@ -46,6 +46,10 @@
 - The crime could have been on any of the five hours, and a case has at least 40 guilty journeys and
   40 innocent ones.
 - The denial can't be checked, and counts against the suspect only if it's cited.
+- When the game asks which part to play, any start of a part's name will do, and "the" is passed over.
+  `notes` prints the briefing again there.
+- At every prompt, a reply that isn't understood gets that prompt's list of commands. A line that's blank,
+  or has only commas, just repeats the prompt.
 - A statement that's cited twice counts once.
 - After `accuse` or `check`, "and", "statement" and "statements" are passed over. If nothing is left, or
   a word that isn't a whole number, such as "two" or "2.", the list of commands is shown. So it is if

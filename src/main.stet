@@ -20,25 +20,42 @@ data Options {
 
 Options is cli.Cli { case as "--case NUMBER", role as "--as" }
 
-fn choose_role(edit player: Player) -> Role {
+const role_help = """
+  Your commands:
+    suspect     make a secret journey, and lie about it
+    detective   question the suspect, and try to break the alibi
+    notes, timetable, rules, help, quit
+  Free at any time:
+    route B 12:30 E   the quickest way to E, from B or from a train at 12:30
+  """
+
+fn choose_role(edit player: Player, briefing: Str) -> Role {
   loop {
-    [word] = player.reply("Will you play the suspect or the detective?") else continue
-    if Role.all.first_where(role => role.name.starts_with(word)) is some(role) { return role }
+    words = player.reply("Will you play the suspect or the detective?")
+    if role_named(words) is some(role) { return role }
+    say(if words == ["notes"] { briefing } else { role_help })
   }
+}
+
+// Reads "suspect", "s" or "the suspect".
+fn role_named(words: [Text]) -> Role? {
+  [name] = words.filter(word => word != "the") else return none
+  Role.all.first_where(role => role.name.starts_with(name))
 }
 
 fn play(number: CaseNumber, role: Role?) {
   var rng = random.new(number)
   case = suspect.draw_fair_case(edit rng)
   timetable = railway_text.timetable_page(case.setting.railway)
+  briefing = narration.briefing(case.setting)
   say("THE TIMETABLE ALIBI: case {number}")
   say(narration.rules())
   say(timetable)
-  say(narration.briefing(case.setting))
+  say(briefing)
 
   var player =
     Player.new([("timetable", timetable), ("rules", narration.rules())], case.setting.railway)
-  ending = match role else choose_role(edit player) {
+  ending = match role else choose_role(edit player, briefing) {
     :suspect => as_suspect.play(edit player, edit rng, case)
     :detective => as_detective.play(edit player, edit rng, case)
   }
