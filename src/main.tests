@@ -837,3 +837,17 @@ test "at every prompt, help lists the commands, and those that are common to all
     expect reply_after(typed, "quit; help") == ""
   })
 }
+
+test "undo says so when there's no train to take back, and changes nothing" with scenarios {
+  with_game(() => {
+    (game, typed) = each(
+      ("--case 3 --as suspect", ""),
+      ("--case 3 --as suspect", "20 e; notes; undo"),
+      ("--case 2 --as suspect", "auto; undo; done; 14 c; undo; undo"),
+    )
+    refusal = "There's no train to take back.\n\n"
+    played = printed(game, "{typed}; undo; auto")
+    expect played.count(refusal) == 1 and played.contains("\n\n{refusal}It's 09:00")
+    expect played.replace(refusal, "") == printed(game, "{typed}; ; auto")
+  })
+}
