@@ -851,3 +851,11 @@ test "undo says so when there's no train to take back, and changes nothing" with
     expect played.replace(refusal, "") == printed(game, "{typed}; ; auto")
   })
 }
+
+test "at every prompt, only a blank line gets nothing but the same prompt again" with scenarios {
+  with_game(() => {
+    typed = each(Prompt.all).typed
+    silence = reply_after(typed, "")
+    expect Typed.all.filter(command => reply_after(typed, command.line) == silence) == []
+  })
+}
