@@ -6,8 +6,6 @@
   the ticket for `undo` doesn't say what becomes of that report. Rule 2 needs the sighting to stay true,
   so the new journey has to fit it. An answer that found no witness has to stay false too, since the
   briefing says that a true one is confirmed. No case shows these refusals, so their words are mine.
-- **Should `undo` with no train to take back say so?** The ticket has anything that can't be done
-  refused with a line, but its first case shows only the prompt again. The game follows the case.
 
 ## Rules that must always hold
 
@@ -82,6 +80,7 @@
 
 - At any of the Inspector's questions, and as often as the suspect likes, `undo` takes back the last
   train of the real journey and returns to the journey prompt. The detective has no `undo`.
+- At a journey prompt with no train taken, `undo` says "There's no train to take back." and changes nothing.
 - When that journey ends, it's printed and the same question is put again, without the denial or the
   lists of commands. "Really, you were", `hint`, `notes`, later checks and the ending go by the new
   journey, so an answer that was true can become a lie, or a lie true.

@@ -71,6 +71,7 @@ fn make_journey(edit player: Player, edit rng: Rng, take outing: Outing, notes: 
         say(stay_refused(setting, demand))
       }
       ["auto"] => outing.complete(edit rng)
+      ["undo"] if outing.so_far.hops.is_empty() => say("There's no train to take back.")
       ["undo"] => outing.undo()
       ["notes"] => say("{notes}\n\n{real_journey(setting, outing.so_far)}")
       else => match wording.ride(setting.railway, words) {

@@ -21,6 +21,7 @@ TIME = r"(\d\d:\d\d)"
 PLACE = r"(?:at|on train) (\w+)"  # A place is a station's name or a train's number.
 RIDE = rf"train (\d+) +{TIME} (\w+) +-> {TIME} (\w+)"
 NO_WAY = "No trains could get there that day."
+NO_TRAIN = "There's no train to take back."
 STATEMENTS = r"statements? (\d(?:, \d)*(?: and \d)?)"
 
 # Each of these has to come up in some game, or the rules about it weren't tried.
@@ -30,7 +31,7 @@ MUST_SEE = [
     "was a lie", "Not yet.", "That train left", "can't catch it", "After that, you couldn't",
     "The quickest way to", NO_WAY, "Give a station", "ruled out", "would be a lie", "would be lies",
     "can't have been both", "too late", "to change to train", "which the suspect denied",
-    "while you think back", "leaves no way to finish", "but it found no witness",
+    "while you think back", "leaves no way to finish", "but it found no witness", NO_TRAIN,
 ]
 
 # Games that reach the sixth question with a report that hems the journey in, as few random ones do.
@@ -455,6 +456,7 @@ def make_journey(game, rng, ridden):
         ride, dash = (rng.choice(choices or [stray]) for choices in (list(rides), too_tight))
         [typed] = rng.choices([ride, dash, stray, "undo", "done", "auto"], weights=[60, 15, 10, 4, 10, 1])
         reply = game.send(typed)
+        assert (NO_TRAIN in reply) == (typed == "undo" and not ridden)
         if typed == "undo":
             ridden = without_last_train(ridden)
         elif typed in rides and game.can_finish(ridden + [rides[typed]]):
