@@ -2,10 +2,7 @@
 
 ## Open questions about the spec
 
-- **May a new journey contradict the constable?** The sixth question comes after the first check, and
-  the ticket for `undo` doesn't say what becomes of that report. Rule 2 needs the sighting to stay true,
-  so the new journey has to fit it. An answer that found no witness has to stay false too, since the
-  briefing says that a true one is confirmed. No case shows these refusals, so their words are mine.
+None.
 
 ## Rules that must always hold
 

@@ -28,19 +28,21 @@ that question and that check give you enough to accuse:
     The constable finds no witness for statement 2. But a porter saw the suspect at
     11:00 at Amberly.
 
-Every case can be won like that, with one well-chosen question, `check 2` and `accuse 1 2`.
+Every case can be won like that, with one well-chosen question, `check 2` and `accuse 1 2`. You can also
+write `check statement 2` and `accuse 1 and 2`.
 
 **As the suspect,** first make your journey: `11 A` takes train 11 to the station that begins with A,
 and there are `undo`, `auto` and `done`. Then answer each question with a station's letter or a train's
-number. `hint` shows a false itinerary that you could keep to, or warns you that there's none left.
-Keep your story close to the truth.
+number. `hint` shows a false itinerary that you could keep to, or warns you that there's none left. A
+hint is a story that fits what's known so far, and a check may still break it. Keep your story close to
+the truth.
 
 If you've left yourself no good lie, type `undo` at a question. It takes back the last train of your
 real journey, and once you've finished the journey again, you get the same question. Your answers so far
 stand. So does a report that the constable has already made: the new journey has to fit the sighting,
 and an answer that found no witness has to stay a lie.
 
-`timetable`, `rules`, `notes`, `help` and `quit` work throughout a game.
+`timetable`, `rules`, `notes`, `help` and `quit` work at every prompt.
 
 ## The Sergeant
 
