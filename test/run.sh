@@ -40,3 +40,17 @@ test "$(grep -c -e '^The quickest way to' -e "^The Sergeant's theories" out)" = 
 } | "$PROGRAM" --case 777 --as suspect > out
 test "$(grep -c '^"Where were you at 13:00' out)" = 1001
 grep -q '^  7\. "At 13:00 I was at Amberly' out
+
+# A million words and a number of 20 MB, when naming a part and when naming statements.
+{
+  yes the | head -n 1000000 | tr '\n' ' '
+  printf 'detective\nask 10:30\ncheck statement '
+  head -c 20000000 /dev/zero | tr '\0' 1
+  printf '\ncheck '
+  yes and | head -n 1000000 | tr '\n' ' '
+  printf '2\naccuse '
+  yes '1 and 2' | head -n 333333 | tr '\n' ' '
+  printf '\n'
+} | "$PROGRAM" --case 2 > out
+test "$(grep -c 'no statement with that number' out)" = 1
+grep -q 'THE ALIBI IS BROKEN' out
