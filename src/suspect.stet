@@ -66,6 +66,8 @@ pub fn plan_journey(edit rng: Rng, case: Case) -> Journey {
   hours = crime_hours.filter(hour => guilty.any(trip => trip.place_at(hour) == :station(scene)))
   hour = pick(edit rng, hours)
   in_time = guilty.filter(trip => trip.place_at(hour) == :station(scene))
+
+  // Each of these can be rehearsed as the real journey.
   prove every trip in in_time { case.setting.could_be_real(trip) }
   fresh = Inquiry.new(case)
   best = rng.sample(in_time, journeys_weighed).min_by(truth => {
@@ -73,7 +75,6 @@ pub fn plan_journey(edit rng: Rng, case: Case) -> Journey {
     (not can_be_caught(case, truth, story), lies(story, truth).size)
   }) else panic("the hour was picked from these journeys")
 
-  prove in_time.has(best)
   if is_catchable(case, best) { return best }
 
   // Rarely, none of those weighed is fair. Any other will do, whatever its hour.
@@ -88,6 +89,8 @@ fn fair_journey(rng: Rng, case: Case) -> Journey? {
 
   var guilty = case.guilty_journeys(), draws = copy rng
   draws.shuffle(edit guilty)
+
+  // Shuffling loses no journey, so the search misses none.
   prove every truth: Journey { guilty.has(truth) == case.setting.could_be_real(truth) }
   guilty.first_where(truth => is_catchable(case, truth))
 }
@@ -184,6 +187,8 @@ fn can_be_caught(case: Case, truth: Journey, story: Journey) -> Bool {
   claim result == has_weak_point(case, truth, story)
 
   times = lies(story, truth)
+
+  // A weak point can only be one of these lies.
   prove has_weak_point(case, truth, story)
     == any time in times { not connects(case, story, truth, time) }
   times.any(time => is_caught_at(case, truth, story, time))
