@@ -43,8 +43,8 @@ None.
 - The denial can't be checked, and counts against the suspect only if it's cited.
 - When the game asks which part to play, any start of a part's name will do, and "the" is passed over.
   `notes` prints the briefing again there.
-- At every prompt, a reply that isn't understood gets that prompt's list of commands. A line that's blank,
-  or has only commas, just repeats the prompt.
+- At every prompt, a reply that isn't understood gets that prompt's list of commands, unless its command
+  has a refusal of its own. A line that's blank, or has only commas, just repeats the prompt.
 - A statement that's cited twice counts once.
 - After `accuse` or `check`, "and", "statement" and "statements" are passed over. If nothing is left, or
   a word that isn't a whole number, such as "two" or "2.", the list of commands is shown. So it is if
@@ -77,7 +77,8 @@ None.
 
 - At any of the Inspector's questions, and as often as the suspect likes, `undo` takes back the last
   train of the real journey and returns to the journey prompt. The detective has no `undo`.
-- At a journey prompt with no train taken, `undo` says "There's no train to take back." and changes nothing.
+- At a journey prompt with no train taken, `undo` says "There's no train to take back." and changes
+  nothing.
 - When that journey ends, it's printed and the same question is put again, without the denial or the
   lists of commands. "Really, you were", `hint`, `notes`, later checks and the ending go by the new
   journey, so an answer that was true can become a lie, or a lie true.

@@ -63,8 +63,8 @@ When an alibi is broken, the ending says why. After `accuse 2` above:
 
 ## How sure it is
 
-The proofs mostly start from a command that's been read, and stop before anything is put into words. They say
-what's true if the game carries on, and not that it never crashes or hangs.
+The proofs mostly start from a command that's been read, and stop before anything is put into words.
+They say what's true if the game carries on, and not that it never crashes or hangs.
 
 Proved of the rules:
 - An alibi is broken exactly when no timetabled journey fits the cited statements and the verified
@@ -119,6 +119,7 @@ that falls short is drawn again.
 Only tested:
 - that a good case is always found, and that its trains keep within the day and off the half hours, and
   take under half an hour between stations
+- that a case which could be won is never drawn again
 - reading commands, and that the game acts on the very time, statements, ride, route or answer that you
   typed
 - that every broken alibi gets a summing-up, and how a journey's trains are counted to settle a tie
@@ -126,7 +127,8 @@ Only tested:
   would have
 - that `undo` at a question takes back one train, and which reason is given for refusing a ride or `done`
 - that a ride is accepted whenever you could catch it and still finish the journey
-- which answers the computer checks, which catchable journey it plans, and how near the truth it keeps its lies
+- which answers the computer checks, which catchable journey it plans, and how near the truth it keeps
+  its lies
 - all that's printed, including hints, the Sergeant's words, and the ending's lies, hour, citation that
   would have won, and change of trains that was too tight
 
