@@ -1,24 +1,16 @@
 // These tests run the real main on a simulated machine.
-//
-// In case 2, the suspect goes from Embley to Cromley, and the crime is at Amberly. The computer
-// commits it at 11:00, and says that it was at Embley all morning.
 import server/scenarios { run_command }
 import ./clock
+import ./games/helpers {
+  Command, as_detective, as_suspect, case_2_journey, case_777_answers, case_777_journey,
+  case_777_to_sixth_question, has_paragraph, with_no_part, reply_after, spend_everything, unwrapped,
+  with_game,
+}
 import ./inquiry { question_times }
 
-fn with_game(scene: fn()) { scenarios.run(main, autostart: false, scene) }
+with scenarios
 
-// Types the lines, which are separated by semicolons. Returns the output with its wrapping undone.
-fn transcript(arguments: Str, typed: Str) -> Text {
-  outcome = run_command(arguments, input: typed.replace("; ", "\n") + "\n")
-  expect outcome.exit_code == 0 and outcome.stderr == ""
-  expect outcome.stdout.ends_with("\n") and outcome.stdout.lines().all(line => line.size <= 79)
-  outcome.stdout.words().list().join(" ")
-}
-
-fn as_detective(typed: Str) -> Text { transcript("--case 2 --as detective", typed) }
-
-test "a case's number decides its timetable" with scenarios {
+test "a case's number decides its timetable" {
   with_game(() => {
     expect run_command("--case 7").stdout.contains("THE TIMETABLE")
     expect run_command("--case 7") == run_command("--case 7")
@@ -26,7 +18,7 @@ test "a case's number decides its timetable" with scenarios {
   })
 }
 
-test "a random case is the one that its number gives" with scenarios {
+test "a random case is the one that its number gives" {
   with_game(() => {
     printed = run_command("").stdout
     (_, some(number)) = printed.cut_last(' ') else panic("the last word is the case's number")
@@ -34,29 +26,29 @@ test "a random case is the one that its number gives" with scenarios {
   })
 }
 
-test "a wrong option exits with 2" with scenarios {
+test "a wrong option exits with 2" {
   with_game(() => {
     expect run_command(each("--case 0", "--case x", "extra")).exit_code == 2
   })
 }
 
-test "the detective wins by checking the right answer, and citing it" with scenarios {
+test "the detective wins by checking the right answer, and citing it" {
   with_game(() => {
-    played = as_detective("ask 10:30; check 2; accuse 2")
+    played = unwrapped(as_detective(2, "ask 10:30; check 2; accuse 2"))
     expect played.contains(`2. "At 10:30 I was at Embley."`)
     expect played.contains("But a porter saw the suspect at 11:00 at Amberly.")
     expect played.contains("THE ALIBI IS BROKEN")
   })
 }
 
-test "the detective loses by releasing, or by citing what the trains can connect" with scenarios {
+test "the detective loses by releasing, or by citing what the trains can connect" {
   with_game(() => {
     typed = each("release", "ask 11:30; check 2; accuse 1, 2", "ASK 1030; Accuse 2 2 2 2")
-    expect as_detective(typed).contains("THE ALIBI STANDS")
+    expect unwrapped(as_detective(2, typed)).contains("THE ALIBI STANDS")
   })
 }
 
-test "a refused command costs the detective nothing" with scenarios {
+test "a refused command costs the detective nothing" {
   with_game(() => {
     (typed, reply) = each(
       ("ask 12:15", "Ask about an hour or a half hour"),
@@ -70,22 +62,21 @@ test "a refused command costs the detective nothing" with scenarios {
       ("timetable", "minutes to change trains"),
       ("rules", "The suspect did it"),
     )
-    (_, after) = as_detective("ask 12; {typed}").cut_text("What next, Inspector? 2.")
+    (_, after) = unwrapped(as_detective(2, "ask 12; {typed}")).cut_text("What next, Inspector? 2.")
     expect after is some(rest)
       and rest.contains(reply)
       and rest.count("5 questions and 2 checks left") == 2
   })
 }
 
-test "the detective gets what the rules promise, and no more" with scenarios {
+test "the detective gets what the rules promise, and no more" {
   with_game(() => {
-    spent = "ask 10; ask 11; ask 12; ask 13; ask 14; ask 15; check 2; check 3"
     (typed, reply) = each(
       ("ask 16", "There are no questions left."),
       ("check 4", "There are no checks left."),
       ("accuse 1 2 3 4", "The magistrate will hear three statements at most."),
     )
-    played = as_detective("{spent}; {typed}")
+    played = unwrapped(as_detective(2, "{spend_everything}; {typed}"))
     expect ["may ask 6 times", "check 2 of the answers", "up to 3 statements"].all(
       promise => played.contains(promise)
     )
@@ -94,33 +85,29 @@ test "the detective gets what the rules promise, and no more" with scenarios {
   })
 }
 
-test "quitting, or the end of the input, leaves the case open" with scenarios {
+test "quitting, or the end of the input, leaves the case open" {
   with_game(() => {
-    expect as_detective(each("quit; release", "ask 12", "")).ends_with("run with --case 2.")
+    expect unwrapped(as_detective(2, each("quit; release", "ask 12", "")))
+      .ends_with("run with --case 2.")
   })
 }
 
-test "the player is asked which part to take" with scenarios {
+test "the player is asked which part to take" {
   with_game(() => {
-    expect transcript("--case 2", "butler; Detective; release").contains("THE ALIBI STANDS")
-    expect transcript("--case 2", "s").contains("First, your secret journey.")
+    expect unwrapped(with_no_part(2, "butler; Detective; release")).contains("THE ALIBI STANDS")
+    expect unwrapped(with_no_part(2, "s")).contains("First, your secret journey.")
   })
 }
 
-fn as_suspect(typed: Str) -> Text { transcript("--case 2 --as suspect", typed) }
-
-// To Amberly for 11:00, back to Embley, and on to Cromley at 13:19.
-const morning_crime = "11 a; 12 e; 15 c; done"
-
-test "the suspect loses by giving answers that no train connects" with scenarios {
+test "the suspect loses by giving answers that no train connects" {
   with_game(() => {
-    played = as_suspect("{morning_crime}; e; e; e; c; c")
+    played = unwrapped(as_suspect(2, "{case_2_journey}; e; e; e; c; c"))
     expect played.contains(`3. "At 12:30 I was at Embley." 6. "At 13:00 I was at Cromley."`)
     expect played.contains("THE ALIBI IS BROKEN")
   })
 }
 
-test "a refused ride or answer is explained, and asked for again" with scenarios {
+test "a refused ride or answer is explained, and asked for again" {
   with_game(() => {
     (typed, reply) = each(
       ("20 a", "That train doesn't run from here to there."),
@@ -130,26 +117,26 @@ test "a refused ride or answer is explained, and asked for again" with scenarios
       ("11 a; done", "Not yet."),
       ("11 a; undo; notes", "stayed at Embley"),
       ("hop", "Your commands:"),
-      ("{morning_crime}; 10", "Train 10 wasn't running at 15:00."),
-      ("{morning_crime}; hint", "That would put you at Cromley."),
+      ("{case_2_journey}; 10", "Train 10 wasn't running at 15:00."),
+      ("{case_2_journey}; hint", "That would put you at Cromley."),
     )
-    played = as_suspect(typed)
+    played = unwrapped(as_suspect(2, typed))
     expect played.contains(reply) and not played.contains(`2. "At`)
   })
 }
 
-test "an answer about a train isn't taken down as a station" with scenarios {
+test "an answer about a train isn't taken down as a station" {
   with_game(() => {
     typed = each("I was on a train", "on the train to Cromley")
-    played = as_suspect("{morning_crime}; {typed}")
+    played = unwrapped(as_suspect(2, "{case_2_journey}; {typed}"))
     expect not played.contains(`2. "At`) and played.count("Where were you at 15:00?") == 2
   })
 }
 
-test "the hint owns up when no journey fits the story" with scenarios {
+test "the hint owns up when no journey fits the story" {
   with_game(() => {
     // It takes all four statements to show that this story is impossible, so the questions go on.
-    played = transcript("--case 57 --as suspect", "auto; 10; b; f; hint")
+    played = unwrapped(as_suspect(57, "auto; 10; b; f; hint"))
     expect not played.contains("You could say that you made this journey")
     expect played.contains("This one leaves out statement 4:")
   })
@@ -162,28 +149,18 @@ fn moves(played: Str) -> List<Text> {
     .map(said => Text(said))
 }
 
-test "until the constable reports, the detective's moves don't depend on the real journey"
-    with scenarios {
+test "until the constable reports, the detective's moves don't depend on the real journey" {
   with_game(() => {
     answers = "c; e; c; e; e"
-    early = moves(as_suspect("{morning_crime}; {answers}"))
-    late = moves(as_suspect("15 a; 16 c; done; {answers}"))
+    early = moves(unwrapped(as_suspect(2, "{case_2_journey}; {answers}")))
+    late = moves(unwrapped(as_suspect(2, "15 a; 16 c; done; {answers}")))
     expect early[5].starts_with("Constable") and early[..6] == late[..6]
   })
 }
 
-// Like `transcript`, but it keeps the lines as they were printed.
-fn printed(arguments: Str, typed: Str) -> Text {
-  outcome = run_command(arguments, input: typed.replace("; ", "\n") + "\n")
-  expect outcome.exit_code == 0 and outcome.stderr == ""
-  outcome.stdout
-}
-
-fn has_paragraph(output: Str, paragraph: Str) -> Bool { output.contains("\n\n{paragraph}\n\n") }
-
-test "a route can be asked for before a part is chosen" with scenarios {
+test "a route can be asked for before a part is chosen" {
   with_game(() => {
-    expect has_paragraph(printed("--case 2", "route e 10:30 a"), """
+    expect has_paragraph(with_no_part(2, "route e 10:30 a"), """
       Will you play the suspect or the detective?
 
       The quickest way to Amberly:
@@ -194,12 +171,10 @@ test "a route can be asked for before a part is chosen" with scenarios {
   })
 }
 
-test "a route from a train is shown from the station that it last left" with scenarios {
+test "a route from a train is shown from the station that it last left" {
   with_game(() => {
-    played = printed(
-      "--case 2 --as {each("suspect", "detective")}",
-      "route 11 10:30 Bex; route 11 1030 a; route farleigh 16 a",
-    )
+    typed = "route 11 10:30 Bex; route 11 1030 a; route farleigh 16 a"
+    played = each(as_suspect(2, typed), as_detective(2, typed))
     expect has_paragraph(played, """
       The quickest way to Bexhall:
         train 11  10:25 Cromley  -> 10:45 Amberly
@@ -213,9 +188,9 @@ test "a route from a train is shown from the station that it last left" with sce
   })
 }
 
-test "the suspect can ask for a route in place of an answer" with scenarios {
+test "the suspect can ask for a route in place of an answer" {
   with_game(() => {
-    played = printed("--case 269 --as suspect", "20 e; 34 f; done; route d 15:00 a")
+    played = as_suspect(269, "20 e; 34 f; done; route d 15:00 a")
     expect has_paragraph(played, """
       The quickest way to Axford:
         train 29  15:35 Drayton  -> 15:53 Calder
@@ -227,19 +202,19 @@ test "the suspect can ask for a route in place of an answer" with scenarios {
   })
 }
 
-test "any other line that begins with route is refused" with scenarios {
+test "any other line that begins with route is refused" {
   with_game(() => {
     rest = each("e 10:15 a", "11 12:00 a", "e 10:30 embley", "c 17:00 a", "")
-    expect has_paragraph(printed("--case 2 --as suspect", "route {rest}"), """
+    expect has_paragraph(as_suspect(2, "route {rest}"), """
       Give a station or a running train, an hour or half hour, and another station,
       as in: route B 12:30 E
       """)
   })
 }
 
-test "both of the suspect's lists of commands offer routes" with scenarios {
+test "both of the suspect's lists of commands offer routes" {
   with_game(() => {
-    expect printed("--case 2 --as suspect", "auto").count(
+    expect as_suspect(2, "auto").count(
       """
           notes, timetable, rules, help, quit
         Free at any time:
@@ -250,9 +225,9 @@ test "both of the suspect's lists of commands offer routes" with scenarios {
   })
 }
 
-test "the detective's commands offer routes and theories" with scenarios {
+test "the detective's commands offer routes and theories" {
   with_game(() => {
-    expect printed("--case 2 --as detective", "").contains("""
+    expect as_detective(2, "").contains("""
         notes, timetable, rules, help, quit
       Free at any time:
         route B 12:30 E   the quickest way to E, from B or from a train at 12:30
@@ -262,10 +237,10 @@ test "the detective's commands offer routes and theories" with scenarios {
   })
 }
 
-test "the theories name the lies that each hour needs" with scenarios {
+test "the theories name the lies that each hour needs" {
   with_game(() => {
     asked = "ask 10:30; ask 11:30; ask 12:30; ask 13:30; ask 14:30"
-    played = printed("--case 2 --as detective", "theories; {asked}; theories; theory 13")
+    played = as_detective(2, "theories; {asked}; theories; theory 13")
     expect has_paragraph(played, """
       The Sergeant's theories
         11:00: no answer need be a lie
@@ -290,10 +265,10 @@ test "the theories name the lies that each hour needs" with scenarios {
   })
 }
 
-test "the constable's findings rule hours out" with scenarios {
+test "the constable's findings rule hours out" {
   with_game(() => {
     checked = "ask 13:00; ask 14:00; check 2; check 3"
-    played = printed("--case 16 --as detective", "{checked}; theories; theory 11:00; theory 14:00")
+    played = as_detective(16, "{checked}; theories; theory 11:00; theory 14:00")
     expect has_paragraph(played, """
       The Sergeant's theories
         11:00: statement 2 would be a lie
@@ -312,26 +287,25 @@ test "the constable's findings rule hours out" with scenarios {
   })
 }
 
-test "any other line that begins with theory is refused" with scenarios {
+test "any other line that begins with theory is refused" {
   with_game(() => {
-    played = printed("--case 2 --as detective", "theory {each("12:30", "", "10", "16", "12 13")}")
+    played = as_detective(2, "theory {each("12:30", "", "10", "16", "12 13")}")
     expect has_paragraph(played, "The crime was at 11:00, 12:00, 13:00, 14:00 or 15:00.")
   })
 }
 
-test "theories still work when the questions and checks are spent" with scenarios {
+test "theories still work when the questions and checks are spent" {
   with_game(() => {
-    spent = "ask 10; ask 11; ask 12; ask 13; ask 14; ask 15; check 2; check 3"
-    played = as_detective("{spent}; theories; theory 11")
+    played = unwrapped(as_detective(2, "{spend_everything}; theories; theory 11"))
     expect played.contains("or release? The Sergeant's theories 11:00: statement")
     expect played.contains("or release? 11:00: statement")
   })
 }
 
-test "the suspect gets no theories" with scenarios {
+test "the suspect gets no theories" {
   with_game(() => {
     (before, typed) = (each("", "auto; "), each("theories", "theory 12", "theory"))
-    expect as_suspect("{before}{typed}") == as_suspect("{before}help")
+    expect as_suspect(2, "{before}{typed}") == as_suspect(2, "{before}help")
   })
 }
 
@@ -339,18 +313,18 @@ fn is_summed_up(output: Str, reason: Str) -> Bool {
   output.contains("\n\nTHE SUMMING-UP\n{reason}\n\nTHE SUSPECT'S STORY\n")
 }
 
-test "the summing-up names two places at one time" with scenarios {
+test "the summing-up names two places at one time" {
   with_game(() => {
     expect is_summed_up(
-      printed("--case 58 --as detective", "ask 12:00; ask 12:30; check 2; check 3; accuse 2 3"),
+      as_detective(58, "ask 12:00; ask 12:30; check 2; check 3; accuse 2 3"),
       "The suspect can't have been both on train 34 and at Chilham at 12:30.",
     )
   })
 }
 
-test "the summing-up shows how late the quickest way to a station is" with scenarios {
+test "the summing-up shows how late the quickest way to a station is" {
   with_game(() => {
-    expect is_summed_up(printed("--case 2 --as detective", "ask 10:30; check 2; accuse 2"), """
+    expect is_summed_up(as_detective(2, "ask 10:30; check 2; accuse 2"), """
       After being at Embley at 10:30, the suspect had to reach Amberly by 11:00.
       The quickest way is 87 minutes too late:
         train 13  11:53 Embley   -> 12:27 Amberly
@@ -358,9 +332,9 @@ test "the summing-up shows how late the quickest way to a station is" with scena
   })
 }
 
-test "the summing-up counts the change to a train" with scenarios {
+test "the summing-up counts the change to a train" {
   with_game(() => {
-    played = printed("--case 406 --as suspect", "21 d; 36 e; 18 f; 26; Aldwick; Aldwick; 25; 13")
+    played = as_suspect(406, "21 d; 36 e; 18 f; 26; Aldwick; Aldwick; 25; 13")
     expect played.contains("that it takes to change at\nEdgecot.\n\nTHE SUMMING-UP")
     expect is_summed_up(played, """
       After being at Barrow at 09:00, the suspect had to reach Edgecot by 11:41, to
@@ -372,39 +346,38 @@ test "the summing-up counts the change to a train" with scenarios {
   })
 }
 
-test "the summing-up says when no trains could get there" with scenarios {
+test "the summing-up says when no trains could get there" {
   with_game(() => {
-    expect is_summed_up(printed("--case 21 --as suspect", "32 a; 39 e; Bexhall"), """
+    expect is_summed_up(as_suspect(21, "32 a; 39 e; Bexhall"), """
       After being at Bexhall at 14:30, the suspect had to reach Embley by 17:00.
       No trains could get there that day.
       """)
   })
 }
 
-test "the summing-up names the hours on which the denial fails" with scenarios {
+test "the summing-up names the hours on which the denial fails" {
   with_game(() => {
-    expect is_summed_up(printed("--case 2 --as detective", "ask 10:30; check 2; accuse 1"), """
+    expect is_summed_up(as_detective(2, "ask 10:30; check 2; accuse 1"), """
       Every journey that fits the rest is at Amberly at 11:00, which the suspect
       denied.
       """)
-    expect is_summed_up(printed("--case 269 --as suspect", "20 e; 34 f; done; 34"), """
+    expect is_summed_up(as_suspect(269, "20 e; 34 f; done; 34"), """
       Every journey that fits the rest is at Edgecot at 11:00 or 12:00, which the
       suspect denied.
       """)
   })
 }
 
-test "an alibi that stands isn't summed up" with scenarios {
+test "an alibi that stands isn't summed up" {
   with_game(() => {
-    played =
-      transcript("--case 16 --as detective", "ask 13; ask 14; check 2; check 3; accuse 1 2 3")
+    played = unwrapped(as_detective(16, "ask 13; ask 14; check 2; check 3; accuse 1 2 3"))
     expect played.contains("THE ALIBI STANDS") and not played.contains("SUMMING-UP")
   })
 }
 
-test "the list of answers offers undo" with scenarios {
+test "the list of answers offers undo" {
   with_game(() => {
-    expect printed("--case 2 --as suspect", "auto; help").count("""
+    expect as_suspect(2, "auto; help").count("""
         hint    see a false itinerary that you could keep to
         undo    take back the last train of your real journey
         notes, timetable, rules, help, quit
@@ -413,9 +386,9 @@ test "the list of answers offers undo" with scenarios {
   })
 }
 
-test "undo at a question takes back the day's last train" with scenarios {
+test "undo at a question takes back the day's last train" {
   with_game(() => {
-    expect printed("--case 406 --as suspect", "21 d; 36 e; 18 f; undo").trim().ends_with("""
+    expect as_suspect(406, "21 d; 36 e; 18 f; undo").trim().ends_with("""
       (Really, you were at Edgecot.)
 
       The Inspector waits while you think back.
@@ -430,12 +403,9 @@ test "undo at a question takes back the day's last train" with scenarios {
   })
 }
 
-test "the whole journey can be made again, and then the same question is put" with scenarios {
+test "the whole journey can be made again, and then the same question is put" {
   with_game(() => {
-    played = printed(
-      "--case 2 --as suspect",
-      "auto; undo; done; 14 c; undo; undo; undo; 11 a; 12 c; done; hint; quit",
-    )
+    played = as_suspect(2, "auto; undo; done; 14 c; undo; undo; undo; 11 a; 12 c; done; hint; quit")
     expect played.contains("Not yet. You have to") and played.contains("That train left at 12:46.")
     expect ["First, your", "Your commands:", "Your answers:", "I wasn't at"].all(
       once => played.count(once) == 1
@@ -455,10 +425,10 @@ test "the whole journey can be made again, and then the same question is put" wi
   })
 }
 
-test "the notes, the constable and the ending go by the new journey" with scenarios {
+test "the notes, the constable and the ending go by the new journey" {
   with_game(() => {
-    played = printed(
-      "--case 16 --as suspect",
+    played = as_suspect(
+      16,
       "11 e; 13 a; done; Ashby; Ashby; undo; 15 a; done; notes; Flixby; Ashby; Flixby",
     )
     expect has_paragraph(played, """
@@ -487,12 +457,9 @@ test "the notes, the constable and the ending go by the new journey" with scenar
   })
 }
 
-test "notes, route and auto work while thinking back" with scenarios {
+test "notes, route and auto work while thinking back" {
   with_game(() => {
-    played = printed(
-      "--case 21 --as suspect",
-      "36 a; 39 e; 36; undo; notes; route a 12:00 b; auto; help; quit",
-    )
+    played = as_suspect(21, "36 a; 39 e; 36; undo; notes; route a 12:00 b; auto; help; quit")
     expect played.contains("""
       17:00, and went everywhere by train.
 
@@ -536,19 +503,18 @@ fn without_going_back(output: Str) -> Text {
   kept.join("\n\n")
 }
 
-test "the same journey again leaves the game as it would have been" with scenarios {
+test "the same journey again leaves the game as it would have been" {
   with_game(() => {
-    (game, again) = ("--case 777 --as suspect", "undo; 23 a; done")
-    played = printed(game, "10 f; 23 a; done; 10; {again}; a; a; a; {again}; a; a")
+    again = "undo; 23 a; done"
+    played = as_suspect(777, "{case_777_journey}; 10; {again}; a; a; a; {again}; a; a")
     expect played.count("think back") == 2 and played.contains("THE ALIBI STANDS")
-    expect without_going_back(played) == printed(game, "10 f; 23 a; done; 10; a; a; a; a; a")
+    expect without_going_back(played) == as_suspect(777, "{case_777_to_sixth_question}; a")
   })
 }
 
-test "the report still stands when the suspect goes back at the sixth question" with scenarios {
+test "the report still stands when the suspect goes back at the sixth question" {
   with_game(() => {
-    (game, checked) = ("--case 777 --as suspect", "10 f; 23 a; done; 10; a; a; a; a")
-    played = printed(game, "{checked}; undo; 15 a; 13 a; 23 a; done; a")
+    played = as_suspect(777, "{case_777_to_sixth_question}; undo; 15 a; 13 a; 23 a; done; a")
     expect has_paragraph(played, """
       You were seen at Amberly at 12:30, so that ride leaves no way to finish.
 
@@ -559,92 +525,70 @@ test "the report still stands when the suspect goes back at the sixth question" 
 
     // Train 13 would fit the sighting, but it reaches Amberly before 12:00.
     expect has_paragraph(played, "After that, statement 3 would be true, but it found no witness.")
-    expect without_going_back(played) == printed(game, "{checked}; a")
+    expect without_going_back(played) == as_suspect(777, "{case_777_to_sixth_question}; a")
   })
 }
 
-test "done is refused if staying would make the constable wrong" with scenarios {
+test "done is refused if staying would make the constable wrong" {
   with_game(() => {
     // The suspect is back at Barrow by 11:38 with the errand done, and was on train 18 at 15:30.
     (answers, refusal) = each(
       ("a; 13; b; 18; b", "Not yet. You were seen on train 18 at 15:30."),
       ("b; b; 13; b; b", "Not yet. Statement 5 would be true, but it found no witness."),
     )
-    played = printed("--case 3 --as suspect", "auto; {answers}; undo; undo; done")
+    played = as_suspect(3, "auto; {answers}; undo; undo; done")
     expect played.contains("\n\n{refusal}\n\nIt's 11:38, and you're at Barrow.")
     expect not played.contains("or done?")
   })
 }
 
-test "the same journey again by auto doesn't change a later auto" with scenarios {
+test "the same journey again by auto doesn't change a later auto" {
   with_game(() => {
     // There's only one way on from Arnside.
-    (game, afresh) = ("--case 21 --as suspect", "undo; undo; auto; notes")
-    expect without_going_back(printed(game, "36 a; 39 e; undo; auto; {afresh}"))
-      == without_going_back(printed(game, "36 a; 39 e; {afresh}"))
-    expect without_going_back(
-      printed(game, "36 a; 39 e; undo; undo; auto; {"undo; ".repeat(9)}{afresh}")
-    ) == without_going_back(printed(game, "36 a; 39 e; {afresh}"))
+    (journey, afresh) = ("36 a; 39 e", "undo; undo; auto; notes")
+    detour = each("undo; auto; ", "undo; undo; auto; {"undo; ".repeat(9)}")
+    expect without_going_back(as_suspect(21, "{journey}; {detour}{afresh}"))
+      == without_going_back(as_suspect(21, "{journey}; {afresh}"))
   })
 }
 
-test "the detective has no undo" with scenarios {
+test "the detective has no undo" {
   with_game(() => {
-    expect as_detective("ask 10:30; undo; notes") == as_detective("ask 10:30; help; notes")
+    expect as_detective(2, "ask 10:30; undo; notes") == as_detective(2, "ask 10:30; help; notes")
   })
-}
-
-table Typed | line: Str {
-  suspect   | "suspect"
-  detective | "detective"
-  auto      | "auto"
-  undo      | "undo"
-  done      | "done"
-  ride      | "11 a"
-  embley    | "e"
-  amberly   | "a"
-  train     | "12"
-  hint      | "hint"
-  notes     | "notes"
-  ask_early | "ask 10:30"
-  ask_late  | "ask 16:30"
-  check     | "check 2"
-  accuse    | "accuse 2 1"
-  route     | "route 11 10:30 c"
-  theories  | "theories"
-  theory    | "theory 11"
 }
 
 test "any commands, in any order, lead to an ending or an open case" (
-  lines: List<Typed>,
+  lines: List<Command>,
   noise: Text,
-) with scenarios {
+) {
   with_game(() => {
-    played = transcript("--case 2", (lines.map(typed => Text(typed.line)) + [noise]).join("; "))
+    played =
+      unwrapped(with_no_part(2, (lines.map(command => Text(command.line)) + [noise]).join("; ")))
     expect played.ends_with("run with --case 2.") != played.contains("WHAT REALLY HAPPENED")
   })
 }
 
-test "one question and one check win the cases in which the suspect's first plan is too good"
-    with scenarios {
+test "one question and one check win the cases in which the suspect's first plan is too good" {
   with_game(() => {
-    game = "--case {each(1646, 5747, 6834)} --as detective"
+    case = each(1646, 5747, 6834)
     expect question_times().any(time => {
-      printed(game, "ask {clock.format(time)}; check 2; accuse 1 2").contains("THE ALIBI IS BROKEN")
+      as_detective(case, "ask {clock.format(time)}; check 2; accuse 1 2")
+        .contains("THE ALIBI IS BROKEN")
     })
   })
 }
 
-test "such a case keeps its timetable and its crime, in both parts" with scenarios {
+test "such a case keeps its timetable and its crime, in both parts" {
   with_game(() => {
-    played = transcript("--case 1646 --as {each("suspect", "detective")}", "")
+    played = unwrapped(each(as_suspect(1646, ""), as_detective(1646, "")))
     expect played.contains("The vicar's prize marrow was stabbed to pulp on the platform at Dalby.")
   })
 }
 
-test "the suspect's part in such a case, and the next case, go as they always have" with scenarios {
+test "the suspect's part in such a case, and the next case, go as they always have" {
   with_game(() => {
-    played = printed("--case 1646 --as suspect", "auto; hint; quit")
+    played = as_suspect(1646, "auto; hint; quit")
     expect has_paragraph(played, """
       Your real journey, which the Inspector can't see:
         train 31  09:55 Elmsea   -> 10:17 Bexhall
@@ -654,7 +598,7 @@ test "the suspect's part in such a case, and the next case, go as they always ha
         train 28  15:39 Elmsea   -> 15:58 Fenwick
       """)
     expect played.contains("That would put you at Elmsea.")
-    expect printed("--case 1647 --as detective", "ask 12:00; release").trim().ends_with("""
+    expect as_detective(1647, "ask 12:00; release").trim().ends_with("""
       WHAT REALLY HAPPENED
         train 12  11:53 Elmsea   -> 12:08 Farleigh
         train 17  14:24 Farleigh -> 15:03 Cromley
@@ -664,34 +608,34 @@ test "the suspect's part in such a case, and the next case, go as they always ha
   })
 }
 
-test "statements can be named as the game itself names them" with scenarios {
+test "statements can be named as the game itself names them" {
   with_game(() => {
-    game = "--case 2 --as detective"
-    played = printed(game, "ask 10:30; check statement 2; accuse 1 and 2")
+    played = as_detective(2, "ask 10:30; check statement 2; accuse 1 and 2")
     expect played.contains("THE ALIBI IS BROKEN")
-    expect played == printed(game, "ask 10:30; check 2; accuse 1 2")
+    expect played == as_detective(2, "ask 10:30; check 2; accuse 1 2")
   })
 }
 
-test "a check or an accusation that isn't just numbers gets the list of commands" with scenarios {
+test "a check or an accusation that isn't just numbers gets the list of commands" {
   with_game(() => {
-    (game, asked) = ("--case 16 --as detective", "ask 13:00; ask 14:00")
+    asked = "ask 13:00; ask 14:00"
     unclear = "check two; check 2 and 3; accuse and; accuse statements; accuse 1 or 2"
     refused = "accuse 1 and 9; check statement 1"
-    played =
-      printed(game, "{asked}; {unclear}; {refused}; check 2; check 3; accuse Statements 1, 2 and 3")
+    played = as_detective(
+      16,
+      "{asked}; {unclear}; {refused}; check 2; check 3; accuse Statements 1, 2 and 3",
+    )
     expect played.count("There's no statement with that number.") == 1
-    expect played == printed(
-      game,
+    expect played == as_detective(
+      16,
       "{asked}; {"help; ".repeat(5)}accuse 9; check 1; check 2; check 3; accuse 1 2 3",
     )
   })
 }
 
-test "notes shows the statements and sightings while the suspect thinks back" with scenarios {
+test "notes shows the statements and sightings while the suspect thinks back" {
   with_game(() => {
-    played =
-      printed("--case 777 --as suspect", "10 f; 23 a; done; 10; a; a; a; a; undo; notes; 13 a")
+    played = as_suspect(777, "{case_777_to_sixth_question}; undo; notes; 13 a")
     expect has_paragraph(played, """
       Statements
         1. "I wasn't at Fenwick on any of those hours."
@@ -712,9 +656,9 @@ test "notes shows the statements and sightings while the suspect thinks back" wi
   })
 }
 
-test "before the first question, notes shows the briefing and the journey so far" with scenarios {
+test "before the first question, notes shows the briefing and the journey so far" {
   with_game(() => {
-    expect printed("--case 3 --as suspect", "20 e; notes").contains("""
+    expect as_suspect(3, "20 e; notes").contains("""
       arrested at Barrow at 17:00, and went everywhere by train.
 
       Your real journey, which the Inspector can't see:
@@ -738,38 +682,30 @@ table Detour | line: Str {
 
 type AnswerCount = Int where 0 <= it <= 5
 
-// What one more line prints in case 777, up to and including the next prompt.
-fn reply_after(typed: Str, line: Str) -> Text {
-  (before, _) = printed("--case 777", typed).cut_text("The case is left open.")
-  (after, _) = printed("--case 777", "{typed}; {line}").cut_text("The case is left open.")
-  after[before.size..]
-}
-
-// What `notes` prints after the suspect has typed these lines, as far as the real journey.
-fn record_after(lines: [Text]) -> Text {
-  reply_after("suspect; {lines.join("; ")}", "notes").cut_text("Your real journey").0
+// What `notes` prints in case 777 after the suspect has typed these lines, as far as the real
+// journey.
+fn record_in_case_777(lines: [Text]) -> Text {
+  reply_after(777, "suspect; {lines.join("; ")}", "notes").cut_text("Your real journey").0
 }
 
 test "once the questions begin, only an answer changes the record that notes shows" (
   answered: AnswerCount,
   detours: [Detour; 3],
-) with scenarios {
+) {
   with_game(() => {
-    answers: List<Text> = ["10", "a", "a", "a", "a"]
-    var lines: List<Text> = ["10 f", "23 a", "done"]
-    lines.extend(answers[..answered])
-    at_the_question = record_after(lines)
+    var lines: List<Text> = [case_777_journey]
+    lines.extend(case_777_answers[..answered])
+    at_the_question = record_in_case_777(lines)
     expect at_the_question.count(`. "`) == 1 + answered
     lines.push("undo")
     for detour in detours {
       lines.push(detour.line)
-      expect record_after(lines) == at_the_question
+      expect record_in_case_777(lines) == at_the_question
     }
   })
 }
 
-test "help and notes work before a part is chosen, and a blank line only repeats the question"
-    with scenarios {
+test "help and notes work before a part is chosen, and a blank line only repeats the question" {
   with_game(() => {
     question = "Will you play the suspect or the detective?"
     help = """
@@ -786,7 +722,7 @@ test "help and notes work before a part is chosen, and a blank line only repeats
       14:00 or 15:00. The suspect was seen at Embley at 09:00, was arrested at
       Cromley at 17:00, and went everywhere by train.
       """
-    played = printed("--case 2", "help; notes; ; butler; the; The Detective; quit")
+    played = with_no_part(2, "help; notes; ; butler; the; The Detective; quit")
     expect played.contains(
       [
         question,
@@ -805,57 +741,53 @@ test "help and notes work before a part is chosen, and a blank line only repeats
   })
 }
 
-test "the word \"the\" is passed over in the name of a part" with scenarios {
+test "the word \"the\" is passed over in the name of a part" {
   with_game(() => {
     part = each("suspect", "detective", "s", "det")
-    expect printed("--case 3", "the {part}") == printed("--case 3", part)
+    expect with_no_part(3, "the {part}") == with_no_part(3, part)
   })
 }
 
 // Each prompt of the game, and what to type to reach it in case 777.
-table Prompt        | typed: Str {
+table Prompt        | typed: Text {
   part              | ""
   first_ride        | "suspect"
   another_ride      | "suspect; 10 f; 23 a"
   question          | "suspect; auto"
-  thinking_back     | "suspect; 10 f; 23 a; done; 10; undo"
-  back_at_the_start | "suspect; 10 f; 23 a; done; 10; undo; undo"
+  thinking_back     | "suspect; {case_777_journey}; 10; undo"
+  back_at_the_start | "suspect; {case_777_journey}; 10; undo; undo"
   what_next         | "detective"
-  all_spent         | "detective; ask 10; ask 11; ask 12; ask 13; ask 14; ask 15; check 2; check 3"
+  all_spent         | "detective; {spend_everything}"
 }
 
-test "at every prompt, help lists the commands, and those that are common to all of them work"
-    with scenarios {
+test "at every prompt, help lists the commands, and those that are common to all of them work" {
   with_game(() => {
     typed = each(Prompt.all).typed
-    help = reply_after(typed, "help")
+    help = reply_after(777, typed, "help")
     expect help.starts_with("Your ") and help.contains("  notes, timetable, rules, help, quit\n")
-    expect ["butler", "the", "the butler did it"].all(line => reply_after(typed, line) == help)
-    expect reply_after(typed, "notes").contains("nobody counted")
-    expect reply_after(typed, "timetable").starts_with("THE TIMETABLE")
-    expect reply_after(typed, "rules").starts_with("The suspect did it")
-    expect reply_after(typed, "quit; help") == ""
+    expect ["butler", "the", "the butler did it"].all(line => reply_after(777, typed, line) == help)
+    expect reply_after(777, typed, "notes").contains("nobody counted")
+    expect reply_after(777, typed, "timetable").starts_with("THE TIMETABLE")
+    expect reply_after(777, typed, "rules").starts_with("The suspect did it")
+    expect reply_after(777, typed, "quit; help") == ""
   })
 }
 
-test "undo says so when there's no train to take back, and changes nothing" with scenarios {
+test "undo says so when there's no train to take back, and changes nothing" {
   with_game(() => {
-    (game, typed) = each(
-      ("--case 3 --as suspect", ""),
-      ("--case 3 --as suspect", "20 e; notes; undo"),
-      ("--case 2 --as suspect", "auto; undo; done; 14 c; undo; undo"),
-    )
+    (case, typed) =
+      each((3, ""), (3, "20 e; notes; undo"), (2, "auto; undo; done; 14 c; undo; undo"))
     refusal = "There's no train to take back.\n\n"
-    played = printed(game, "{typed}; undo; auto")
+    played = as_suspect(case, "{typed}; undo; auto")
     expect played.count(refusal) == 1 and played.contains("\n\n{refusal}It's 09:00")
-    expect played.replace(refusal, "") == printed(game, "{typed}; ; auto")
+    expect played.replace(refusal, "") == as_suspect(case, "{typed}; ; auto")
   })
 }
 
-test "at every prompt, only a blank line gets nothing but the same prompt again" with scenarios {
+test "at every prompt, only a blank line gets nothing but the same prompt again" {
   with_game(() => {
     typed = each(Prompt.all).typed
-    silence = reply_after(typed, "")
-    expect Typed.all.filter(command => reply_after(typed, command.line) == silence) == []
+    silence = reply_after(777, typed, "")
+    expect Command.all.filter(command => reply_after(777, typed, command.line) == silence) == []
   })
 }
