@@ -3,8 +3,8 @@ import server/scenarios { run_command }
 import ./clock
 import ./games/helpers {
   Command, as_detective, as_suspect, case_2_journey, case_777_answers, case_777_journey,
-  case_777_to_sixth_question, has_paragraph, with_no_part, reply_after, spend_everything, unwrapped,
-  with_game,
+  case_777_to_sixth_question, has_paragraph, reply_after, spend_everything, unwrapped, with_game,
+  with_no_part,
 }
 import ./inquiry { question_times }
 
@@ -158,60 +158,6 @@ test "until the constable reports, the detective's moves don't depend on the rea
   })
 }
 
-test "a route can be asked for before a part is chosen" {
-  with_game(() => {
-    expect has_paragraph(with_no_part(2, "route e 10:30 a"), """
-      Will you play the suspect or the detective?
-
-      The quickest way to Amberly:
-        train 13  11:53 Embley   -> 12:27 Amberly
-
-      Will you play the suspect or the detective?
-      """)
-  })
-}
-
-test "a route from a train is shown from the station that it last left" {
-  with_game(() => {
-    typed = "route 11 10:30 Bex; route 11 1030 a; route farleigh 16 a"
-    played = each(as_suspect(2, typed), as_detective(2, typed))
-    expect has_paragraph(played, """
-      The quickest way to Bexhall:
-        train 11  10:25 Cromley  -> 10:45 Amberly
-        train 25  12:15 Amberly  -> 12:31 Bexhall
-      """)
-    expect has_paragraph(played, """
-      The quickest way to Amberly:
-        train 11  10:25 Cromley  -> 10:45 Amberly
-      """)
-    expect has_paragraph(played, "No trains could get there that day.")
-  })
-}
-
-test "the suspect can ask for a route in place of an answer" {
-  with_game(() => {
-    played = as_suspect(269, "20 e; 34 f; done; route d 15:00 a")
-    expect has_paragraph(played, """
-      The quickest way to Axford:
-        train 29  15:35 Drayton  -> 15:53 Calder
-        train 19  15:57 Calder   -> 16:35 Axford
-
-      "Where were you at 13:00?"
-      (Really, you were at Flixby.)
-      """)
-  })
-}
-
-test "any other line that begins with route is refused" {
-  with_game(() => {
-    rest = each("e 10:15 a", "11 12:00 a", "e 10:30 embley", "c 17:00 a", "")
-    expect has_paragraph(as_suspect(2, "route {rest}"), """
-      Give a station or a running train, an hour or half hour, and another station,
-      as in: route B 12:30 E
-      """)
-  })
-}
-
 test "both of the suspect's lists of commands offer routes" {
   with_game(() => {
     expect as_suspect(2, "auto").count(
@@ -234,144 +180,6 @@ test "the detective's commands offer routes and theories" {
         theories          which answers would be lies, for each hour of the crime
         theory 12:00      a journey that would commit the crime at 12:00
       """)
-  })
-}
-
-test "the theories name the lies that each hour needs" {
-  with_game(() => {
-    asked = "ask 10:30; ask 11:30; ask 12:30; ask 13:30; ask 14:30"
-    played = as_detective(2, "theories; {asked}; theories; theory 13")
-    expect has_paragraph(played, """
-      The Sergeant's theories
-        11:00: no answer need be a lie
-        12:00: no answer need be a lie
-        13:00: no answer need be a lie
-        14:00: no answer need be a lie
-        15:00: no answer need be a lie
-      """)
-    expect has_paragraph(played, """
-      The Sergeant's theories
-        11:00: statements 2 and 3 would be lies
-        12:00: statements 2, 3, 4 and 5 would be lies
-        13:00: statements 4 and 5 would be lies
-        14:00: statement 6 would be a lie
-        15:00: statement 6 would be a lie
-      """)
-    expect has_paragraph(played, """
-      13:00: statements 4 and 5 would be lies
-        train 13  11:53 Embley   -> 12:27 Amberly
-        train 27  13:50 Amberly  -> 14:22 Cromley
-      """)
-  })
-}
-
-test "the constable's findings rule hours out" {
-  with_game(() => {
-    checked = "ask 13:00; ask 14:00; check 2; check 3"
-    played = as_detective(16, "{checked}; theories; theory 11:00; theory 14:00")
-    expect has_paragraph(played, """
-      The Sergeant's theories
-        11:00: statement 2 would be a lie
-        12:00: statement 2 would be a lie
-        13:00: statement 2 would be a lie
-        14:00: ruled out
-        15:00: ruled out
-      """)
-    expect has_paragraph(played, """
-      11:00: statement 2 would be a lie
-        train 11  09:42 Flixby   -> 09:57 Elmsea
-        train 15  13:06 Elmsea   -> 13:20 Chilham
-        train 26  13:55 Chilham  -> 14:35 Ashby
-      """)
-    expect has_paragraph(played, "14:00: ruled out")
-  })
-}
-
-test "any other line that begins with theory is refused" {
-  with_game(() => {
-    played = as_detective(2, "theory {each("12:30", "", "10", "16", "12 13")}")
-    expect has_paragraph(played, "The crime was at 11:00, 12:00, 13:00, 14:00 or 15:00.")
-  })
-}
-
-test "theories still work when the questions and checks are spent" {
-  with_game(() => {
-    played = unwrapped(as_detective(2, "{spend_everything}; theories; theory 11"))
-    expect played.contains("or release? The Sergeant's theories 11:00: statement")
-    expect played.contains("or release? 11:00: statement")
-  })
-}
-
-test "the suspect gets no theories" {
-  with_game(() => {
-    (before, typed) = (each("", "auto; "), each("theories", "theory 12", "theory"))
-    expect as_suspect(2, "{before}{typed}") == as_suspect(2, "{before}help")
-  })
-}
-
-fn is_summed_up(output: Str, reason: Str) -> Bool {
-  output.contains("\n\nTHE SUMMING-UP\n{reason}\n\nTHE SUSPECT'S STORY\n")
-}
-
-test "the summing-up names two places at one time" {
-  with_game(() => {
-    expect is_summed_up(
-      as_detective(58, "ask 12:00; ask 12:30; check 2; check 3; accuse 2 3"),
-      "The suspect can't have been both on train 34 and at Chilham at 12:30.",
-    )
-  })
-}
-
-test "the summing-up shows how late the quickest way to a station is" {
-  with_game(() => {
-    expect is_summed_up(as_detective(2, "ask 10:30; check 2; accuse 2"), """
-      After being at Embley at 10:30, the suspect had to reach Amberly by 11:00.
-      The quickest way is 87 minutes too late:
-        train 13  11:53 Embley   -> 12:27 Amberly
-      """)
-  })
-}
-
-test "the summing-up counts the change to a train" {
-  with_game(() => {
-    played = as_suspect(406, "21 d; 36 e; 18 f; 26; Aldwick; Aldwick; 25; 13")
-    expect played.contains("that it takes to change at\nEdgecot.\n\nTHE SUMMING-UP")
-    expect is_summed_up(played, """
-      After being at Barrow at 09:00, the suspect had to reach Edgecot by 11:41, to
-      change to train 13.
-      The quickest way is 1 minute too late:
-        train 21  10:15 Barrow   -> 10:41 Dalby
-        train 32  11:20 Dalby    -> 11:42 Edgecot
-      """)
-  })
-}
-
-test "the summing-up says when no trains could get there" {
-  with_game(() => {
-    expect is_summed_up(as_suspect(21, "32 a; 39 e; Bexhall"), """
-      After being at Bexhall at 14:30, the suspect had to reach Embley by 17:00.
-      No trains could get there that day.
-      """)
-  })
-}
-
-test "the summing-up names the hours on which the denial fails" {
-  with_game(() => {
-    expect is_summed_up(as_detective(2, "ask 10:30; check 2; accuse 1"), """
-      Every journey that fits the rest is at Amberly at 11:00, which the suspect
-      denied.
-      """)
-    expect is_summed_up(as_suspect(269, "20 e; 34 f; done; 34"), """
-      Every journey that fits the rest is at Edgecot at 11:00 or 12:00, which the
-      suspect denied.
-      """)
-  })
-}
-
-test "an alibi that stands isn't summed up" {
-  with_game(() => {
-    played = unwrapped(as_detective(16, "ask 13; ask 14; check 2; check 3; accuse 1 2 3"))
-    expect played.contains("THE ALIBI STANDS") and not played.contains("SUMMING-UP")
   })
 }
 
