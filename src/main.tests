@@ -25,3 +25,10 @@ test "a wrong option exits with 2" {
     expect run_command(each("--case 0", "--case x", "extra")).exit_code == 2
   })
 }
+
+test "case 0 is refused by the option's name, and no game is printed" {
+  with_game(() => {
+    outcome = run_command("--case 0")
+    expect outcome.stdout == "" and outcome.stderr.contains("--case")
+  })
+}

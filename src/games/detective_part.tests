@@ -1,6 +1,6 @@
 // Playing as the detective.
 import server/scenarios
-import ./helpers { as_detective, spend_everything, unwrapped, with_game }
+import ./helpers { as_detective, has_lines, spend_everything, unwrapped, with_game }
 
 with scenarios
 
@@ -79,5 +79,29 @@ test "a check or an accusation that isn't just numbers gets the list of commands
       16,
       "{asked}; {"help; ".repeat(5)}accuse 9; check 1; check 2; check 3; accuse 1 2 3",
     )
+  })
+}
+
+test "after every kind of refusal, the wrong citation loses and the right one is named" {
+  with_game(() => {
+    questions =
+      "ask 12:15; ask 17; ask 1030; ask 10.30; ask 9:30; ask 12; ask 13; ask 14; ask 15; ask 16"
+    checks = "check 2; check 2; check 7; check 3"
+    expect has_lines(as_detective(2, "{questions}; {checks}; accuse 1 2 3 4; accuse 4 4 5"), [
+      "Ask about an hour or a half hour, from 09:30 to 16:30.",
+      "Ask about an hour or a half hour, from 09:30 to 16:30.",
+      `  2. "At 10:30 I was at Embley."`,
+      "That question has been answered already.",
+      `  3. "At 09:30 I was at Embley."`,
+      "You have 1 question and 2 checks left. What next, Inspector?",
+      "There are no questions left.",
+      "That answer has been checked already.",
+      "The constable confirms statement 7: a porter saw the suspect at 15:00 at",
+      "There are no checks left.",
+      "The magistrate will hear three statements at most.",
+      "THE ALIBI STANDS. The suspect wins.",
+      "The defence shows that this fits statements 4 and 5 and every verified fact:",
+      "Citing statement 1 would have broken the alibi.",
+    ])
   })
 }

@@ -3,7 +3,7 @@
 import server/scenarios
 import ../clock
 import ../inquiry { question_times }
-import ./helpers { as_detective, as_suspect, has_paragraph, unwrapped, with_game }
+import ./helpers { as_detective, as_suspect, has_lines, has_paragraph, unwrapped, with_game }
 
 with scenarios
 
@@ -14,6 +14,18 @@ test "one question and one check win even when none of the journeys weighed is f
       as_detective(case, "ask {clock.format(time)}; check 2; accuse 1 2")
         .contains("THE ALIBI IS BROKEN")
     })
+  })
+}
+
+test "in case 1646, the question to ask is about 12:00" {
+  with_game(() => {
+    expect has_lines(as_detective(1646, "ask 12:00; check 2; accuse 1 2"), [
+      `  2. "At 12:00 I was at Amberly."`,
+      "THE ALIBI IS BROKEN. The detective wins.",
+      "  12:30 at Dalby",
+      "The quickest way is 36 minutes too late:",
+      "The clock at Dalby was striking 12:00.",
+    ])
   })
 }
 

@@ -188,3 +188,32 @@ test "done is refused if staying would make the constable wrong" {
     expect not played.contains("or done?")
   })
 }
+
+test "auto finishes the journey in a way that keeps to the sighting" {
+  with_game(() => {
+    played = as_suspect(3, "auto; a; 13; b; 18; b; undo; undo; done; auto; quit")
+    expect has_paragraph(played, """
+      Your real journey, which the Inspector can't see:
+        train 20  09:49 Dalby    -> 10:02 Edgecot
+        train 33  11:14 Edgecot  -> 11:38 Barrow
+        train 17  14:27 Barrow   -> 14:45 Aldwick
+        train 18  15:16 Aldwick  -> 15:34 Barrow
+
+      "Where were you at 16:00?"
+      (Really, you were at Barrow.)
+      """)
+  })
+}
+
+test "after going back, the hint still keeps to an answer that found no witness" {
+  with_game(() => {
+    played = as_suspect(777, "{case_777_to_sixth_question}; undo; 15 a; 23 a; done; hint; a")
+    expect has_paragraph(played, """
+      You could say that you made this journey:
+        train 10  10:03 Bexhall  -> 10:38 Fenwick
+        train 13  10:49 Fenwick  -> 11:48 Amberly
+      That would put you at Amberly.
+      """)
+    expect has_paragraph(played, "THE ALIBI STANDS. The suspect wins.")
+  })
+}

@@ -53,6 +53,16 @@ pub fn unwrapped(output: Str) -> Text { output.words().list().join(" ") }
 
 pub fn has_paragraph(output: Str, paragraph: Str) -> Bool { output.contains("\n\n{paragraph}\n\n") }
 
+// Whether the output has each of these whole lines, in this order.
+pub fn has_lines(output: Str, lines: [Text]) -> Bool {
+  var found = 0
+  for line in output.lines() {
+    if found < lines.size and line == lines[found] { found += 1 }
+  }
+
+  found == lines.size
+}
+
 // A sample of every command in the game.
 pub table Command | line: Str {
   suspect         | "suspect"

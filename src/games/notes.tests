@@ -1,8 +1,8 @@
-// What `notes` shows the suspect.
+// What `notes` shows.
 import server/scenarios
 import ./helpers {
-  as_suspect, case_777_answers, case_777_journey, case_777_to_sixth_question, has_paragraph,
-  reply_after, with_game,
+  as_detective, as_suspect, case_777_answers, case_777_journey, case_777_to_sixth_question,
+  has_paragraph, reply_after, with_game,
 }
 
 with scenarios
@@ -76,5 +76,23 @@ test "once the questions begin, only an answer changes the record that notes sho
       lines.push(detour.line)
       expect record_in_case_777(lines) == at_the_question
     }
+  })
+}
+
+test "the detective's notes mark an answer that found no witness, and have no real journey" {
+  with_game(() => {
+    played = as_detective(16, "timetable; rules; ask 13:00; check 2; notes; release")
+    expect played.count("THE TIMETABLE\n") == 2 and played.count("The suspect did it") == 2
+    expect has_paragraph(played, """
+      Statements
+        1. "I wasn't at Elmsea on any of those hours."
+        2. "At 13:00 I was at Chilham." (no witness)
+      Verified facts
+        09:00 at Flixby
+        13:30 at Chilham
+        17:00 at Ashby
+
+      You have 5 questions and 1 check left. What next, Inspector?
+      """)
   })
 }
