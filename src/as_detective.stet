@@ -8,7 +8,6 @@ import ./narration
 import ./player { Player, say }
 import ./sergeant
 import ./suspect
-import ./timetable { Journey }
 import ./wording
 
 const help = """
@@ -30,19 +29,16 @@ pub fn play(edit player: Player, edit rng: Rng, take case: Case) -> Ending {
   proved require suspect.can_be_fair(case)
 
   // One question and one check would win against the journey that the game goes by.
-  claim before obey(duel, truth, _) {
-    duel.is_about(truth) and suspect.is_fair(duel.inquiry.case, truth)
-  }
+  claim before obey(duel, _) { suspect.is_fair(duel.inquiry.case, duel.truth) }
 
-  truth = suspect.plan_journey(edit rng, case)
-  var duel = Duel.new(case, truth)
+  var duel = Duel.new(case, suspect.plan_journey(edit rng, case))
   say(
     "The suspect is brought in, and makes a statement.\n{narration.latest_statement(duel.inquiry)}"
   )
   say(help)
   loop {
     words = player.reply(prompt(duel.inquiry))
-    outcome = obey(edit duel, truth, words) catch e {
+    outcome = obey(edit duel, words) catch e {
       match e {
         Refusal(refusal) => say(refusal.message)
         NotUnderstood(_) => say(help)
@@ -65,10 +61,10 @@ fn prompt(inquiry: Inquiry) -> Text {
 }
 
 // Returns the ending, if the command closes the case.
-fn obey(edit duel: Duel, truth: Journey, words: [Text]) -> Ending? {
+fn obey(edit duel: Duel, words: [Text]) -> Ending? {
   // What's taken down is the answer that the suspect gave, with the whole record in view.
   claim before Duel.record_answer(now, answer) {
-    answer == suspect.answer(now.inquiry, truth, answer.time)
+    answer == suspect.answer(now.inquiry, now.truth, answer.time)
   }
 
   // Asking the Sergeant costs nothing.
@@ -89,7 +85,7 @@ fn obey(edit duel: Duel, truth: Journey, words: [Text]) -> Ending? {
   match words {
     ["ask", word] => {
       time = clock.parse(word) else fail Refusal.bad_time
-      duel.record_answer(suspect.answer(duel.inquiry, truth, time))
+      duel.record_answer(suspect.answer(duel.inquiry, duel.truth, time))
       say(narration.latest_statement(duel.inquiry))
     }
     ["check", ..] => {

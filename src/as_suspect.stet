@@ -38,13 +38,12 @@ const answer_help = """
 pub fn play(edit player: Player, edit rng: Rng, take case: Case) -> Ending {
   say("First, your secret journey. You have to {errand(case.setting)}.")
   say(journey_help)
-  var truth =
-    make_journey(edit player, edit rng, Outing.new(case), narration.briefing(case.setting))
+  truth = make_journey(edit player, edit rng, Outing.new(case), narration.briefing(case.setting))
   say(real_journey(case.setting, truth))
   var duel = Duel.new(case, truth)
   say("The Inspector takes down your statement.\n{narration.latest_statement(duel.inquiry)}")
   say(answer_help)
-  face_the_detective(edit player, rng, edit duel, edit truth) catch inquiry.Refusal(refusal) {
+  face_the_detective(edit player, rng, edit duel) catch inquiry.Refusal(refusal) {
     panic("the detective broke a rule: {refusal.message}")
   }
 }
@@ -89,19 +88,21 @@ fn make_journey(edit player: Player, edit rng: Rng, take outing: Outing, notes: 
 }
 
 // Takes back the last train, and has the player finish the real journey again from there.
-fn think_back(edit player: Player, rng: Rng, inquiry: Inquiry, edit truth: Journey) {
-  proved require inquiry.could_be_real(truth)
+fn think_back(edit player: Player, rng: Rng, edit duel: Duel) {
+  claim identical(duel.inquiry, old duel.inquiry)
 
-  claim inquiry.could_be_real(truth)
+  // The duel goes by the journey that was made last.
+  claim if succeeds { last make_journey returned made and duel.truth == made }
 
   say("The Inspector waits while you think back.")
-  var outing = Outing.reopen(inquiry, truth)
+  var outing = Outing.reopen(duel.inquiry, duel.truth)
   outing.undo()
 
   // `auto` draws from a copy, or making the same journey again could change a later `auto`.
   var draws = copy rng
-  truth = make_journey(edit player, edit draws, outing, narration.notebook(inquiry))
-  say(real_journey(inquiry.case.setting, truth))
+  journey = make_journey(edit player, edit draws, outing, narration.notebook(duel.inquiry))
+  duel.revise_journey(journey)
+  say(real_journey(duel.inquiry.case.setting, duel.truth))
 }
 
 fn journey_prompt(setting: Setting, outing: Outing) -> Text {
@@ -151,14 +152,7 @@ fn you_were_seen(setting: Setting, fact: Whereabouts) -> Text {
   "You were seen {narration.brief_place(setting.railway, fact.place)} at {clock.format(fact.time)}"
 }
 
-fn face_the_detective(
-  edit player: Player,
-  rng: Rng,
-  edit duel: Duel,
-  edit truth: Journey,
-) -> Ending {
-  proved require duel.is_about(truth)
-
+fn face_the_detective(edit player: Player, rng: Rng, edit duel: Duel) -> Ending {
   // Every move is the one that the detective chose from the public record.
   claim before Duel.record_answer(now, answer) {
     detective.next_move(now.inquiry) == :ask(answer.time)
@@ -174,8 +168,8 @@ fn face_the_detective(
   claim before Duel.record_answer(_, answer) { last hear_answer returned heard and heard == answer }
   claim (old duel.inquiry.statements).is_prefix_of(duel.inquiry.statements)
 
-  // The duel goes by the journey that was made last.
-  claim if succeeds { duel.is_about(truth) and result.truth == truth }
+  // The ending shows the journey that the duel goes by.
+  claim if succeeds { result.truth == duel.truth }
 
   // The rules refuse none of them, and an alibi that could be broken at the end is broken.
   claim never fails inquiry.Refusal
@@ -188,8 +182,7 @@ fn face_the_detective(
   loop {
     match detective.next_move(duel.inquiry) {
       :ask(time) => {
-        answer = hear_answer(edit player, rng, duel.inquiry, edit truth, time)
-        duel.revise_journey(truth)
+        answer = hear_answer(edit player, rng, edit duel, time)
         duel.record_answer(answer)
         say(narration.latest_statement(duel.inquiry))
       }
@@ -213,28 +206,21 @@ fn face_the_detective(
 }
 
 // The player may go back and change the real journey before answering.
-fn hear_answer(
-  edit player: Player,
-  rng: Rng,
-  inquiry: Inquiry,
-  edit truth: Journey,
-  time: Minute,
-) -> Whereabouts {
-  proved require inquiry.could_be_real(truth)
-
+fn hear_answer(edit player: Player, rng: Rng, edit duel: Duel, time: Minute) -> Whereabouts {
   claim if succeeds { result.time == time }
-  claim inquiry.could_be_real(truth)
+  claim identical(duel.inquiry, old duel.inquiry)
 
-  setting = inquiry.case.setting
+  setting = duel.inquiry.case.setting
   running = setting.railway.timetable.hops_under_way(time).map(hop => hop.train).sorted()
   loop {
-    really = narration.place(setting.railway, Whereabouts { time, place: truth.place_at(time) })
+    really =
+      narration.place(setting.railway, Whereabouts { time, place: duel.truth.place_at(time) })
     words =
       player.reply("\"Where were you at {clock.format(time)}?\"\n(Really, you were {really}.)")
     match words {
-      ["hint"] => say(hint(inquiry, truth, time))
-      ["undo"] => think_back(edit player, rng, inquiry, edit truth)
-      ["notes"] => say("{narration.notebook(inquiry)}\n\n{real_journey(setting, truth)}")
+      ["hint"] => say(hint(duel.inquiry, duel.truth, time))
+      ["undo"] => think_back(edit player, rng, edit duel)
+      ["notes"] => say("{narration.notebook(duel.inquiry)}\n\n{real_journey(setting, duel.truth)}")
       else => match wording.place(setting.railway, words) {
         some(:train(train)) if not running.has(train) => {
           say("Train {train} wasn't running at {clock.format(time)}. Try another answer.")

@@ -1,12 +1,13 @@
-// An inquiry together with the secret that it's about. The true journey is private to this module,
-// and gets out only through the constable's findings and the ending.
+// An inquiry together with the secret that it's about. The real journey is kept here, and only
+// `revise_journey` changes it. The computer detective and the Sergeant are given just the Inquiry,
+// so they learn of the journey only through the constable's findings.
 import ./clock { Minute, half_hour }
 import ./inquiry { Finding, Inquiry, Verdict, Whereabouts }
 import ./mystery { Case }
 import ./theory
 import ./timetable { Journey }
 
-pub type Duel { pub readonly inquiry: Inquiry, truth: Journey }
+pub type Duel { pub readonly inquiry: Inquiry, pub readonly truth: Journey }
   // The real journey is one that the trains allow, and it takes in the crime.
   claim @inquiry.case.setting.is_possible(@truth) and @inquiry.case.setting.is_guilty(@truth)
   // Every verified fact is true.
@@ -45,8 +46,6 @@ pub fn Duel.record_answer(edit self, answer: Whereabouts) {
 
   @inquiry.record_answer(answer)
 }
-
-pub spec fn Duel.is_about(self, truth: Journey) -> Bool { @truth == truth }
 
 // Puts another real journey behind the same record. What the constable has reported has to stay
 // true.
