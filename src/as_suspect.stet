@@ -3,7 +3,8 @@ import random { Rng }
 import ./clock { Minute, day_ends }
 import ./detective
 import ./duel { Duel, Ending }
-import ./inquiry { Inquiry, Whereabouts }
+import ./hint
+import ./inquiry { Whereabouts }
 import ./mystery { Case, Setting }
 import ./narration
 import ./outing { Demand, Outing, RideRefusal }
@@ -218,7 +219,7 @@ fn hear_answer(edit player: Player, rng: Rng, edit duel: Duel, time: Minute) -> 
     words =
       player.reply("\"Where were you at {clock.format(time)}?\"\n(Really, you were {really}.)")
     match words {
-      ["hint"] => say(hint(duel.inquiry, duel.truth, time))
+      ["hint"] => say(hint.text(duel.inquiry, duel.truth, time))
       ["undo"] => think_back(edit player, rng, edit duel)
       ["notes"] => say("{narration.notebook(duel.inquiry)}\n\n{real_journey(setting, duel.truth)}")
       else => match wording.place(setting.railway, words) {
@@ -230,27 +231,4 @@ fn hear_answer(edit player: Player, rng: Rng, edit duel: Duel, time: Minute) -> 
       }
     }
   }
-}
-
-fn hint(inquiry: Inquiry, truth: Journey, time: Minute) -> Text {
-  railway = inquiry.case.setting.railway
-  story = suspect.cover_story(inquiry, truth)
-  "{hint_heading(inquiry, story)}\n{itinerary(railway, story)}\n"
-    + "That would put you {narration.place(railway, suspect.answer(inquiry, truth, time))}."
-}
-
-// The questions go on after a story has become impossible, if three statements can't show it.
-fn hint_heading(inquiry: Inquiry, story: Journey) -> Text {
-  var left_out = List<Text>()
-  numbers = inquiry.statements_against(story)
-  if not numbers.is_empty() { left_out.push(narration.statements_listed(numbers)) }
-  for finding in inquiry.findings {
-    if not finding.fact.fits(story) {
-      left_out.push("the sighting at {clock.format(finding.fact.time)}")
-    }
-  }
-
-  if left_out.is_empty() { return "You could say that you made this journey:" }
-  "No journey fits all that's been said and verified. "
-    + "This one leaves out {narration.listed(left_out, "and")}:"
 }

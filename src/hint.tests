@@ -1,4 +1,5 @@
-import ./inquiry { question_times }
+import ./duel { Duel }
+import ./inquiry { Whereabouts, question_times }
 import ./samples { small_case }
 
 // The small case's day has 15 times to ask about.
@@ -27,16 +28,16 @@ test "a hint fits all that's been said and verified, or names just what it doesn
   }
 
   inquiry = duel.inquiry
-  (heading, some(rest)) =
-    hint(inquiry, truth, 12 * 60).cut('\n') else panic("a hint has several lines")
+  (first_line, some(rest)) =
+    text(inquiry, truth, 12 * 60).cut('\n') else panic("a hint has several lines")
   shown = case.innocent_journeys().first_where(
     journey => rest.starts_with("{itinerary(case.setting.railway, journey)}\nThat would")
   ) else panic("a hint shows an innocent journey")
-  expect heading.starts_with("You could say") == inquiry.fits(shown, inquiry.statements)
-  expect heading.starts_with("No journey fits")
+  expect first_line.starts_with("You could say") == inquiry.fits(shown, inquiry.statements)
+  expect first_line.starts_with("No journey fits")
     == inquiry.journeys_fitting(inquiry.statements).is_empty()
 
-  named = heading.replace(",", " ").trim_suffix(":").words().map(word => Text(word))
+  named = first_line.replace(",", " ").trim_suffix(":").words().map(word => Text(word))
   for at, statement in inquiry.statements {
     expect named.has("{at + 1}") != statement.fits(case.setting, shown)
   }
