@@ -1,5 +1,6 @@
 // The last scene: the verdict and its reason, and then both itineraries.
 import ./clock
+import ./cover { cover_story }
 import ./detective
 import ./duel { Ending }
 import ./inquiry { Inquiry, Whereabouts }
@@ -8,11 +9,10 @@ import ./narration { statements_listed }
 import ./railway { Railway }
 import ./railway_text { itinerary }
 import ./sergeant
-import ./suspect
 import ./timetable { Journey, Station, Timetable, station_count }
 
 pub fn page(ending: Ending) -> Text {
-  story = suspect.cover_story(ending.inquiry, ending.truth)
+  story = cover_story(ending.inquiry, ending.truth)
   verdict = match ending.verdict {
     :broken => "{prosecution(ending)}\n\n{summing_up(ending)}"
     :stands(rebuttal) => defence(ending, rebuttal, story)

@@ -1,5 +1,6 @@
 // What `hint` tells the suspect: the story that the computer would keep to in their place.
 import ./clock { Minute }
+import ./cover { cover_story }
 import ./inquiry { Inquiry }
 import ./narration
 import ./railway_text { itinerary }
@@ -8,7 +9,7 @@ import ./timetable { Journey }
 
 pub fn text(inquiry: Inquiry, truth: Journey, time: Minute) -> Text {
   railway = inquiry.case.setting.railway
-  story = suspect.cover_story(inquiry, truth)
+  story = cover_story(inquiry, truth)
   "{heading(inquiry, story)}\n{itinerary(railway, story)}\n"
     + "That would put you {narration.place(railway, suspect.answer(inquiry, truth, time))}."
 }

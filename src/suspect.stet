@@ -1,8 +1,9 @@
 // The computer as the suspect.
 import random { Rng }
-import ./duel { Duel }
-import ./inquiry { Inquiry, Statement, Whereabouts, question_times }
 import ./clock { Minute }
+import ./cover { cover_story, lies, statements_left_out }
+import ./duel { Duel }
+import ./inquiry { Inquiry, Statement, Whereabouts }
 import ./mystery { Case, Setting, crime_hours }
 import ./railway { pick }
 import ./timetable { Journey }
@@ -103,37 +104,6 @@ fn is_catchable(case: Case, truth: Journey) -> Bool {
   can_be_caught(case, truth, cover_story(Inquiry.new(case), truth))
 }
 
-// The false itinerary that best keeps to what the suspect has said, then to what's been verified,
-// and then to the truth. It changes when a finding rules it out and another would still do.
-pub fn cover_story(inquiry: Inquiry, truth: Journey) -> Journey {
-  claim inquiry.case.setting.is_possible(result) and not inquiry.case.setting.is_guilty(result)
-  claim every other: Journey {
-    if inquiry.case.setting.is_possible(other) and not inquiry.case.setting.is_guilty(other) {
-      statements_left_out(inquiry, result) <= statements_left_out(inquiry, other)
-        and if statements_left_out(inquiry, result) == statements_left_out(inquiry, other) {
-          findings_left_out(inquiry, result) <= findings_left_out(inquiry, other)
-        }
-    }
-  }
-
-  setting = inquiry.case.setting
-  inquiry.case.innocent_journeys().min_by(
-    story => (
-      inquiry.statements.count(statement => not statement.fits(setting, story)),
-      inquiry.findings.count(finding => not finding.fact.fits(story)),
-      lies(story, truth).size,
-    )
-  ) else panic("every case has a false itinerary")
-}
-
-spec fn statements_left_out(inquiry: Inquiry, story: Journey) -> Int {
-  inquiry.statements.count(statement => not statement.fits(inquiry.case.setting, story))
-}
-
-spec fn findings_left_out(inquiry: Inquiry, story: Journey) -> Int {
-  inquiry.findings.count(finding => not finding.fact.fits(story))
-}
-
 // Whether one timetabled journey fits all of the statements.
 spec fn hang_together(setting: Setting, statements: [Statement]) -> Bool {
   any story: Journey {
@@ -167,18 +137,6 @@ pub fn answer(inquiry: Inquiry, truth: Journey, time: Minute) -> Whereabouts {
   }
 
   said
-}
-
-// The questions that the story would answer falsely.
-fn lies(story: Journey, truth: Journey) -> List<Minute> {
-  claim every time: Minute {
-    result.has(time)
-      == (9 * 60 < time < 17 * 60
-        and time % 30 == 0
-        and story.place_at(time) != truth.place_at(time))
-  }
-
-  question_times().filter(time => story.place_at(time) != truth.place_at(time))
 }
 
 fn can_be_caught(case: Case, truth: Journey, story: Journey) -> Bool {

@@ -1,4 +1,4 @@
-import ./inquiry { Finding, max_questions }
+import ./inquiry { max_questions, question_times }
 import ./railway { Railway }
 import ./samples {
   ashby, at, barrow, calder, inquiry_with, journey_by, seen, small_case, small_setting, trains,
@@ -9,19 +9,6 @@ test "the suspect tells the story that's nearest the truth" {
   truth = journey_by([12, 11, 14, 14])
   expect trains(cover_story(inquiry_with([]), truth)) == [14, 14]
   expect answer(inquiry_with([]), truth, at("12:00")) == seen("12:00", :station(ashby))
-}
-
-test "the story changes to fit a finding" {
-  truth = journey_by([12, 11, 14, 14])
-  var inquiry = inquiry_with([seen("10:00", :station(ashby))])
-  inquiry.record_finding(Finding { checked: 2, fact: seen("12:30", :station(calder)) })
-  expect trains(cover_story(inquiry, truth)) == [12, 12]
-}
-
-test "a cornered suspect sticks to what was said" {
-  var inquiry = inquiry_with([seen("12:00", :train(12))])
-  inquiry.record_finding(Finding { checked: 2, fact: seen("12:30", :station(barrow)) })
-  expect trains(cover_story(inquiry, journey_by([12, 14]))) == [12, 12]
 }
 
 test "the suspect never contradicts an earlier answer, whatever is asked and checked" {
