@@ -2,6 +2,7 @@
 import random { Rng }
 import ./clock
 import ./duel { Duel, Ending }
+import ./fairness
 import ./inquiry { Inquiry, Refusal }
 import ./mystery { Case }
 import ./narration
@@ -26,10 +27,10 @@ const help = """
 type NotUnderstood {}
 
 pub fn play(edit player: Player, edit rng: Rng, take case: Case) -> Ending {
-  proved require suspect.can_be_fair(case)
+  proved require fairness.has_fair_journey(case)
 
   // One question and one check would win against the journey that the game goes by.
-  claim before obey(duel, _) { suspect.is_fair(duel.inquiry.case, duel.truth) }
+  claim before obey(duel, _) { fairness.is_fair(duel.inquiry.case, duel.truth) }
 
   var duel = Duel.new(case, suspect.plan_journey(edit rng, case))
   say(

@@ -1,9 +1,6 @@
+import ./duel { Duel }
 import ./inquiry { max_questions, question_times }
-import ./railway { Railway }
-import ./samples {
-  ashby, at, barrow, calder, inquiry_with, journey_by, seen, small_case, small_setting, trains,
-}
-import ./timetable { Hop, Timetable }
+import ./samples { ashby, at, inquiry_with, journey_by, seen, trains }
 
 test "the suspect tells the story that's nearest the truth" {
   truth = journey_by([12, 11, 14, 14])
@@ -43,16 +40,4 @@ test "a case that has a fair journey isn't drawn again, and looking for one spen
   var rng = random.new(seed), plain = random.new(seed)
   expect draw_fair_case(edit rng).journeys == mystery.generate(edit plain).journeys
   expect rng.next() == plain.next()
-}
-
-test "a case has no fair journey if every lie is over by the time of the sighting" {
-  // The only crime is to wait at Barrow for train 12, which reaches Calder before 11:30.
-  timetable = Timetable.new([5; 6], [
-    Hop { train: 10, from: ashby, to: barrow, departs: at("10:40"), arrives: at("10:55") },
-    Hop { train: 10, from: barrow, to: calder, departs: at("10:55"), arrives: at("11:10") },
-    Hop { train: 12, from: barrow, to: calder, departs: at("11:05"), arrives: at("11:20") },
-  ])
-  setting = Setting { ..small_setting(), railway: Railway { ..small_setting().railway, timetable } }
-  expect fair_journey(random.new(1), Case.of(setting) else panic("it's a case")) is none
-  expect fair_journey(random.new(1), small_case()) is not none
 }
