@@ -1,7 +1,7 @@
 import random
+import ./casebook
 import ./duel { Duel }
 import ./inquiry { Finding }
-import ./mystery
 import ./railway { pick }
 import ./samples { ashby, at, barrow, calder, inquiry_with, seen }
 import ./suspect
@@ -38,7 +38,7 @@ test "the check goes to the answer that could hide the crime" {
 // refuse fails the test.
 fn detective_wins(seed: Int) -> Bool {
   var rng = random.new(seed)
-  case = mystery.generate(edit rng)
+  case = casebook.draw(edit rng)
   truth = suspect.plan_journey(edit rng, case)
   var duel = Duel.new(case, truth)
   loop {

@@ -3,11 +3,11 @@ import io
 import random
 import ./as_detective
 import ./as_suspect
+import ./casebook
 import ./ending_text
 import ./narration
 import ./player { Left, Player, say }
 import ./railway_text
-import ./suspect
 
 type CaseNumber = Int where it >= 1
 type Role = suspect | detective
@@ -45,7 +45,7 @@ fn role_named(words: [Text]) -> Role? {
 
 fn play(number: CaseNumber, role: Role?) {
   var rng = random.new(number)
-  case = suspect.draw_fair_case(edit rng)
+  case = casebook.draw(edit rng)
   timetable = railway_text.timetable_page(case.setting.railway)
   briefing = narration.briefing(case.setting)
   say("THE TIMETABLE ALIBI: case {number}")

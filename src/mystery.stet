@@ -1,27 +1,11 @@
 // A case: the railway, the crime, and what both sides know before the first question. It holds
 // nothing about the journey that the suspect really made.
-import random { Rng }
 import ./clock { Minute, day_ends }
-import ./railway { Railway, pick }
-import ./timetable { Journey, Station, station_count }
+import ./railway { Railway }
+import ./timetable { Journey, Station }
 
 // The clock was striking, but nobody counted the strokes.
 pub const crime_hours: [Minute; 5] = [11 * 60, 12 * 60, 13 * 60, 14 * 60, 15 * 60]
-
-// With fewer journeys than this on either side, there's too little to choose from or to work out.
-const enough_journeys = 40
-
-// Each of these is followed by the name of the scene.
-const crimes: List<Text> = [
-  "Colonel Pargeter was shot in the waiting room at",
-  "Lady Orme's emeralds vanished from the cloakroom at",
-  "The only copy of Sir Hector's will was burned in the porters' stove at",
-  "The bishop's tea was poisoned in the refreshment room at",
-  "The colliery payroll was lifted from the parcels office at",
-  "A blackmailer was pushed from the footbridge at",
-  "The Admiralty's submarine plans were taken from a locked trunk at",
-  "The vicar's prize marrow was stabbed to pulp on the platform at",
-]
 
 // The suspect was at `home` when the day began, and at `arrested_at` when it ended.
 pub data Setting {
@@ -87,35 +71,4 @@ pub fn Case.guilty_journeys(self) -> List<Journey> {
 
 pub fn Case.innocent_journeys(self) -> List<Journey> {
   @journeys.filter(journey => not @setting.is_guilty(journey))
-}
-
-// Draws settings until one makes a good game.
-pub fn generate(edit rng: Rng) -> Case {
-  claim result.journeys.count(journey => result.setting.is_guilty(journey)) >= 40
-  claim result.journeys.count(journey => not result.setting.is_guilty(journey)) >= 40
-  claim every hour in 11..=15 {
-    any journey in result.journeys {
-      journey.place_at(Minute(hour * 60)) == :station(result.setting.scene)
-    }
-  }
-
-  loop {
-    stations = rng.sample(List.filled_by(station_count, at => Station(at)), 3)
-    setting = Setting {
-      railway: railway.generate(edit rng),
-      crime: pick(edit rng, crimes),
-      scene: stations[0],
-      home: stations[1],
-      arrested_at: stations[2],
-    }
-
-    if Case.of(setting) is some(case) and case.is_worth_playing() { return case }
-  }
-}
-
-fn Case.is_worth_playing(self) -> Bool {
-  scene = @setting.scene
-  @guilty_journeys().size >= enough_journeys
-    and @innocent_journeys().size >= enough_journeys
-    and crime_hours.all(hour => @journeys.any(journey => journey.place_at(hour) == :station(scene)))
 }

@@ -1,3 +1,4 @@
+import ./casebook
 import ./mystery { Setting }
 import ./railway { Railway }
 import ./samples {
@@ -63,7 +64,7 @@ test "undo keeps an earlier ride on the same train" {
 
 test "any guilty journey can be made, a train at a time" {
   var rng = random.new(each(0..6))
-  case = mystery.generate(edit rng)
+  case = casebook.draw(edit rng)
   for journey in rng.sample(case.guilty_journeys(), 20) {
     var outing = Outing.new(case)
     for ride in journey.hops.chunks_by(hop => hop.train) {

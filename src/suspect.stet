@@ -11,16 +11,6 @@ import ./timetable { Journey }
 // Weighing more journeys than this makes for smaller lies, and a harder game.
 const journeys_weighed = 10
 
-// Draws a case, and draws again only if no journey would be fair. Both parts get their case here.
-pub fn draw_fair_case(edit rng: Rng) -> Case {
-  claim fairness.has_fair_journey(result)
-
-  loop {
-    case = mystery.generate(edit rng)
-    if fairness.find_journey(rng, case) is not none { return case }
-  }
-}
-
 // Picks an hour for the crime, and a fair journey that takes few lies to cover.
 pub fn plan_journey(edit rng: Rng, case: Case) -> Journey {
   proved require fairness.has_fair_journey(case)

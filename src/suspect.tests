@@ -1,3 +1,4 @@
+import ./casebook
 import ./duel { Duel }
 import ./inquiry { max_questions, question_times }
 import ./samples { ashby, at, inquiry_with, journey_by, seen, trains }
@@ -10,7 +11,7 @@ test "the suspect tells the story that's nearest the truth" {
 
 test "the suspect never contradicts an earlier answer, whatever is asked and checked" {
   var rng = random.new(each(0..12))
-  case = draw_fair_case(edit rng)
+  case = casebook.draw(edit rng)
   truth = plan_journey(edit rng, case)
   var duel = Duel.new(case, truth)
   for asked, time in rng.sample(question_times(), max_questions) {
@@ -25,7 +26,7 @@ test "the suspect never contradicts an earlier answer, whatever is asked and che
 
 test "the right question and check would catch the computer's suspect" {
   var rng = random.new(each(0..12))
-  case = draw_fair_case(edit rng)
+  case = casebook.draw(edit rng)
   truth = plan_journey(edit rng, case)
   expect question_times().any(time => {
     var duel = Duel.new(case, truth)
@@ -33,11 +34,4 @@ test "the right question and check would catch the computer's suspect" {
     _ = duel.check(2)
     duel.accuse([1, 2]).verdict is :broken
   })
-}
-
-test "a case that has a fair journey isn't drawn again, and looking for one spends no draws" {
-  seed = each(1, 2, 3, 1646, 5747, 6834)
-  var rng = random.new(seed), plain = random.new(seed)
-  expect draw_fair_case(edit rng).journeys == mystery.generate(edit plain).journeys
-  expect rng.next() == plain.next()
 }
