@@ -6,23 +6,25 @@ import ./fairness
 import ./inquiry { Inquiry, Refusal }
 import ./mystery { Case }
 import ./narration
-import ./player { Player, say }
+import ./player { Player, help_page, say }
 import ./sergeant
 import ./suspect
 import ./wording
 
-const help = """
+const commands = """
   Your commands:
     ask 12:30    ask where the suspect was, on any hour or half hour
     check 3      send the constable to check statement 3
     accuse 1 3   cite statements 1 and 3, and end the case
     release      let the suspect go, and end the case
-    notes, timetable, rules, help, quit
-  Free at any time:
-    route B 12:30 E   the quickest way to E, from B or from a train at 12:30
+  """
+
+const theory_commands = """
     theories          which answers would be lies, for each hour of the crime
     theory 12:00      a journey that would commit the crime at 12:00
   """
+
+const help = help_page(commands, also_free: theory_commands)
 
 type NotUnderstood {}
 
@@ -38,7 +40,7 @@ pub fn play(edit player: Player, edit rng: Rng, take case: Case) -> Ending {
   )
   say(help)
   loop {
-    words = player.reply(prompt(duel.inquiry))
+    words = player.reply(prompt(duel.inquiry), help)
     outcome = obey(edit duel, words) catch e {
       match e {
         Refusal(refusal) => say(refusal.message)

@@ -7,26 +7,23 @@ import ./hint
 import ./inquiry { Whereabouts }
 import ./mystery { Case }
 import ./narration
-import ./player { Player, say }
+import ./player { Player, help_page, say }
 import ./secret_journey
 import ./wording
 
-const answer_help = """
+const help = help_page("""
   Your answers:
     B       "I was at the station that begins with B"
     12      "I was on train 12"
     hint    see a false itinerary that you could keep to
     undo    take back the last train of your real journey
-    notes, timetable, rules, help, quit
-  Free at any time:
-    route B 12:30 E   the quickest way to E, from B or from a train at 12:30
-  """
+  """)
 
 pub fn play(edit player: Player, edit rng: Rng, take case: Case) -> Ending {
   truth = secret_journey.make(edit player, edit rng, case)
   var duel = Duel.new(case, truth)
   say("The Inspector takes down your statement.\n{narration.latest_statement(duel.inquiry)}")
-  say(answer_help)
+  say(help)
   face_the_detective(edit player, rng, edit duel) catch inquiry.Refusal(refusal) {
     panic("the detective broke a rule: {refusal.message}")
   }
@@ -93,8 +90,8 @@ fn hear_answer(edit player: Player, rng: Rng, edit duel: Duel, time: Minute) -> 
   loop {
     railway = duel.inquiry.case.setting.railway
     really = narration.place(railway, Whereabouts { time, place: duel.truth.place_at(time) })
-    words =
-      player.reply("\"Where were you at {clock.format(time)}?\"\n(Really, you were {really}.)")
+    question = "\"Where were you at {clock.format(time)}?\"\n(Really, you were {really}.)"
+    words = player.reply(question, help)
     match words {
       ["hint"] => say(hint.text(duel.inquiry, duel.truth, time))
       ["undo"] => secret_journey.think_back(edit player, rng, edit duel)
@@ -104,7 +101,7 @@ fn hear_answer(edit player: Player, rng: Rng, edit duel: Duel, time: Minute) -> 
           say("Train {train} wasn't running at {clock.format(time)}. Try another answer.")
         }
         some(place) => return Whereabouts { time, place }
-        none => say(answer_help)
+        none => say(help)
       }
     }
   }

@@ -6,7 +6,7 @@ import ./as_suspect
 import ./casebook
 import ./ending_text
 import ./narration
-import ./player { Left, Player, say }
+import ./player { Left, Player, help_page, say }
 import ./railway_text
 
 type CaseNumber = Int where it >= 1
@@ -20,20 +20,17 @@ data Options {
 
 Options is cli.Cli { case as "--case NUMBER", role as "--as" }
 
-const role_help = """
+const help = help_page("""
   Your commands:
     suspect     make a secret journey, and lie about it
     detective   question the suspect, and try to break the alibi
-    notes, timetable, rules, help, quit
-  Free at any time:
-    route B 12:30 E   the quickest way to E, from B or from a train at 12:30
-  """
+  """)
 
 fn choose_role(edit player: Player, briefing: Str) -> Role {
   loop {
-    words = player.reply("Will you play the suspect or the detective?")
+    words = player.reply("Will you play the suspect or the detective?", help)
     if role_named(words) is some(role) { return role }
-    say(if words == ["notes"] { briefing } else { role_help })
+    say(if words == ["notes"] { briefing } else { help })
   }
 }
 

@@ -1,4 +1,5 @@
-// The person at the terminal. Everything is read and printed in whole lines.
+// The person at the terminal, and the commands that every prompt shares. Everything is read and
+// printed in whole lines.
 import io
 import unicode/wrapping
 import ./railway { Railway }
@@ -17,14 +18,28 @@ pub fn Player.new(pages: [(Text, Text)], take railway: Railway) -> Player {
   Player { input: io.stdin(), pages: Map.of_pairs(pages), railway }
 }
 
-// Prints the prompt, and returns the words of the reply in lower case. There's at least one.
-pub fn Player.reply(edit self, prompt: Str) -> List<Text> {
+const shared_help = """
+    notes, timetable, rules, help, quit
+  Free at any time:
+    route B 12:30 E   the quickest way to E, from B or from a train at 12:30
+  """
+
+// Lists a prompt's own commands, then the shared ones, and then any more of its own that are free.
+pub fn help_page(own: Str, also_free: Str = "") -> Text {
+  (own.lines() + shared_help.lines() + also_free.lines()).join("\n")
+}
+
+// Prints the prompt, and returns the words of the reply in lower case. There's at least one. The
+// shared commands are answered here, apart from `notes`, which shows something else at each prompt.
+pub fn Player.reply(edit self, prompt: Str, help: Str) -> List<Text> {
   loop {
     say(prompt)
     line = @input.read_line() else fail Left {}
     words = line.utf8_lossy().lower_ascii().replace(",", " ").words().map(word => Text(word))
     if words == ["quit"] { fail Left {} }
-    if words is [word] and @pages.get(word) is some(page) {
+    if words == ["help"] {
+      say(help)
+    } else if words is [word] and @pages.get(word) is some(page) {
       say(page)
     } else if words is ["route", ..] {
       say(sergeant.route_reply(@railway, words[1..]))

@@ -7,21 +7,18 @@ import ./inquiry { Inquiry, Whereabouts }
 import ./mystery { Case, Setting }
 import ./narration
 import ./outing { Demand, Outing, RideRefusal }
-import ./player { Player, say }
+import ./player { Player, help_page, say }
 import ./railway_text { itinerary }
 import ./timetable { Journey }
 import ./wording
 
-const help = """
+const help = help_page("""
   Your commands:
     12 B    take train 12, and get off at the station that begins with B
     undo    take back the last train
     auto    have the rest of the journey made for you
     done    stay where you are until you're arrested
-    notes, timetable, rules, help, quit
-  Free at any time:
-    route B 12:30 E   the quickest way to E, from B or from a train at 12:30
-  """
+  """)
 
 pub type Stage = setting_out | being_questioned
 
@@ -58,7 +55,7 @@ fn finish(edit player: Player, edit rng: Rng, take outing: Outing, stage: Stage)
 
   setting = outing.inquiry.case.setting
   loop {
-    words = player.reply(prompt(setting, outing))
+    words = player.reply(prompt(setting, outing), help)
     match words {
       ["done"] => {
         demand = outing.stay_refusal() else return outing.so_far
