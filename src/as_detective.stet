@@ -9,7 +9,7 @@ import ./narration
 import ./player { Player, help_page, say }
 import ./sergeant
 import ./suspect
-import ./wording
+import ./wording { Numeral }
 
 const commands = """
   Your commands:
@@ -111,5 +111,9 @@ fn obey(edit duel: Duel, words: [Text]) -> Ending? {
   none
 }
 
-// A number that's too large to read is one that no statement has.
-fn statement_number(numeral: Str) -> Int { numeral.to_int() else fail Refusal.no_such_statement }
+fn statement_number(numeral: Numeral) -> Int {
+  match numeral {
+    :number(number) => number
+    :too_large => fail Refusal.no_such_statement
+  }
+}

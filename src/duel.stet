@@ -7,6 +7,8 @@ import ./mystery { Case }
 import ./theory
 import ./timetable { Journey }
 
+pub type Role = suspect | detective
+
 pub type Duel { pub readonly inquiry: Inquiry, pub readonly truth: Journey }
   // The real journey is one that the trains allow, and it takes in the crime.
   claim @inquiry.case.setting.is_possible(@truth) and @inquiry.case.setting.is_guilty(@truth)

@@ -4,13 +4,14 @@ import random
 import ./as_detective
 import ./as_suspect
 import ./casebook
+import ./duel { Role }
 import ./ending_text
 import ./narration
 import ./player { Left, Player, help_page, say }
 import ./railway_text
+import ./wording
 
 type CaseNumber = Int where it >= 1
-type Role = suspect | detective
 
 // The Timetable Alibi: a duel of questions between a suspect and a detective.
 data Options {
@@ -29,15 +30,9 @@ const help = help_page("""
 fn choose_role(edit player: Player, briefing: Str) -> Role {
   loop {
     words = player.reply("Will you play the suspect or the detective?", help)
-    if role_named(words) is some(role) { return role }
+    if wording.role(words) is some(role) { return role }
     say(if words == ["notes"] { briefing } else { help })
   }
-}
-
-// Reads "suspect", "s" or "the suspect".
-fn role_named(words: [Text]) -> Role? {
-  [name] = words.filter(word => word != "the") else return none
-  Role.all.first_where(role => role.name.starts_with(name))
 }
 
 fn play(number: CaseNumber, role: Role?) {

@@ -1,5 +1,6 @@
-// Reads stations, trains, places, routes, hours and statements from what the player types.
+// Reads parts, stations, trains, places, routes, hours and statements from what the player types.
 import ./clock { Minute, day_ends, day_starts, half_hour }
+import ./duel { Role }
 import ./mystery { crime_hours }
 import ./railway { Railway }
 import ./route { Origin }
@@ -7,6 +8,7 @@ import ./timetable { Place, Station, TrainNumber }
 
 // The words that each kind of reply may be padded with. They aren't shared, since "on the train to
 // Barrow" doesn't mean "at Barrow", and the "a" of "on a train" isn't a station's initial.
+const around_a_role: List<Text> = ["the"]
 const around_a_station: List<Text> = ["i", "was", "at", "in"]
 const around_a_train: List<Text> = ["i", "was", "in", "on", "aboard", "the", "train"]
 const around_a_ride: List<Text> = ["i", "take", "the", "train", "to"]
@@ -14,6 +16,12 @@ const around_statements: List<Text> = ["and", "statement", "statements"]
 
 fn without(words: [Text], padding: [Text]) -> List<Text> {
   words.filter(word => not padding.has(word))
+}
+
+// Reads "suspect", "s" or "the suspect".
+pub fn role(words: [Text]) -> Role? {
+  [name] = without(words, around_a_role) else return none
+  Role.all.first_where(part => part.name.starts_with(name))
 }
 
 // Any start of a station's name will do, since each has its own initial.
@@ -61,18 +69,34 @@ pub fn crime_hour(words: [Text]) -> Minute? {
   if crime_hours.has(hour) { hour } else { none }
 }
 
-// Returns the numbers in "1 2" or "statements 1 and 2", or nothing if there's any other word. They
-// stay as text, since a number may be of any size.
-pub fn statement_numerals(words: [Text]) -> List<Text> {
-  claim every numeral in result { words.has(numeral) and parsed_int(numeral) is not none }
+// A whole number of any size, as the player typed it.
+pub type Numeral = number(Int) | too_large
 
-  numerals = without(words, around_statements)
-  if numerals.all(is_whole_number) { numerals } else { [] }
+spec fn Numeral.is_read_from(self, word: Str) -> Bool {
+  parsed_int(word) is some(value) and match self {
+    :number(number) => number == value
+    :too_large => not (Int.min_value() <= value <= Int.max_value())
+  }
 }
 
-fn is_whole_number(word: Str) -> Bool {
-  claim result == (parsed_int(word) is not none)
+// Returns the numbers in "1 2" or "statements 1 and 2", or nothing if there's any other word.
+pub fn statement_numerals(words: [Text]) -> List<Numeral> {
+  claim every numeral in result {
+    any word in words { numeral.is_read_from(word) }
+  }
 
-  _ = word.parse_int() catch reason { return reason is :too_large }
-  true
+  var numerals = List<Numeral>()
+  for word in without(words, around_statements) { numerals.push(whole_number(word) else return []) }
+  numerals
+}
+
+fn whole_number(word: Str) -> Numeral? {
+  claim (result is not none) == (parsed_int(word) is not none)
+  claim if result is some(numeral) { numeral.is_read_from(word) }
+
+  number = word.parse_int() catch reason {
+    return if reason is :too_large { :too_large } else { none }
+  }
+
+  :number(number)
 }

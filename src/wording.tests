@@ -2,6 +2,12 @@ import ./samples { ashby, at, barrow, calder, small_setting }
 
 fn typed(line: Str) -> List<Text> { line.words().map(word => Text(word)) }
 
+test "a part is any start of its name" {
+  expect role(typed(each("s", "suspect", "the suspect"))) == :suspect
+  expect role(typed(each("det", "the detective"))) == :detective
+  expect role(typed(each("the", "suspects", "a suspect", "suspect detective"))) is none
+}
+
 test "a place is a station or a train" {
   railway = small_setting().railway
   expect place(railway, typed(each("b", "bar", "i was at barrow"))) == :station(barrow)
@@ -85,12 +91,12 @@ test "a ride ends only where the player asked to go" {
 
 test "statements are named by their numbers, however they're padded" {
   said = "{each("", "statement", "statements")} 1 {each("", "and", "and statement")} 2"
-  expect statement_numerals(typed(said)) == ["1", "2"]
+  expect statement_numerals(typed(said)) == [:number(1), :number(2)]
 }
 
 test "a number that no statement could have is still a number" {
-  number = each("0", "-1", "99999999999999999999", "-99999999999999999999")
-  expect statement_numerals([number]) == [number]
+  expect statement_numerals(["0", "-1"]) == [:number(0), :number(-1)]
+  expect statement_numerals([each("99999999999999999999", "-99999999999999999999")]) == [:too_large]
 }
 
 test "any other word leaves no statement named" {
