@@ -52,10 +52,9 @@ fn draw_setting(edit rng: Rng) -> Setting {
 
 // Whether there are enough journeys on each side, and the crime could be on any of its hours.
 fn is_varied(case: Case) -> Bool {
-  scene = case.setting.scene
   case.guilty_journeys().size >= enough_journeys
     and case.innocent_journeys().size >= enough_journeys
     and crime_hours.all(
-      hour => case.journeys.any(journey => journey.place_at(hour) == :station(scene))
+      hour => case.journeys.any(journey => case.setting.is_at_scene(journey, hour))
     )
 }

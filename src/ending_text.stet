@@ -99,7 +99,7 @@ fn claimed(inquiry: Inquiry, story: Journey) -> Text {
 
 fn real(ending: Ending) -> Text {
   setting = ending.inquiry.case.setting
-  hour = crime_hours.first_where(hour => ending.truth.place_at(hour) == :station(setting.scene))
+  hour = crime_hours.first_where(hour => setting.is_at_scene(ending.truth, hour))
     else panic("the real journey takes in the crime")
   var rows: List<Text> = ["WHAT REALLY HAPPENED", itinerary(setting.railway, ending.truth)]
   rows.push("The clock at {setting.railway.name(setting.scene)} was striking {clock.format(hour)}.")

@@ -23,12 +23,16 @@ pub spec fn Setting.is_possible(self, journey: Journey) -> Bool {
     and journey.place_at(day_ends) == :station(@arrested_at)
 }
 
+pub fn Setting.is_at_scene(self, journey: Journey, hour: Minute) -> Bool {
+  journey.place_at(hour) == :station(@scene)
+}
+
 // Whether the journey is at the scene as the clock strikes. Passing through at another time is no
 // crime.
 pub fn Setting.is_guilty(self, journey: Journey) -> Bool {
   claim result == any hour in 11..=15 { journey.place_at(Minute(hour * 60)) == :station(@scene) }
 
-  crime_hours.any(hour => journey.place_at(hour) == :station(@scene))
+  crime_hours.any(hour => @is_at_scene(journey, hour))
 }
 
 // Whether the suspect could really have made this journey, and committed the crime on it.

@@ -242,15 +242,13 @@ fn denied_hours(case: Case, clues: [Whereabouts]) -> List<Minute> {
   claim are_fewest_hours(case.setting, clues, result)
 
   journeys = case.journeys.filter(journey => clues.all(clue => clue.fits(journey)))
-  fewest_hours(case.setting.scene, journeys) else panic("no innocent journey fits the clues")
+  fewest_hours(case.setting, journeys) else panic("no innocent journey fits the clues")
 }
 
 // The fewest hours such that every journey is at the scene on one of them, and then the earliest.
-fn fewest_hours(scene: Station, journeys: [Journey]) -> List<Minute>? {
+fn fewest_hours(setting: Setting, journeys: [Journey]) -> List<Minute>? {
   choices_of_hours()
-    .filter(hours => {
-      journeys.all(journey => hours.any(hour => journey.place_at(hour) == :station(scene)))
-    })
+    .filter(hours => journeys.all(journey => hours.any(hour => setting.is_at_scene(journey, hour))))
     .min_by(hours => (hours.size, hours))
 }
 

@@ -1,4 +1,6 @@
-import ./samples { ashby, at, barrow, calder, duel_after, inquiry_with, journey_by, seen, trains }
+import ./samples {
+  ashby, at, barrow, calder, duel_after, inquiry_with, journey_by, seen, small_setting, trains,
+}
 
 // Cites all of the answers, which are statements 2, 3 and so on.
 fn gap_in(answers: [Whereabouts]) -> Gap {
@@ -51,9 +53,10 @@ test "an answer that wasn't cited is no clue" {
 }
 
 test "the denial fails on the fewest hours, and the earliest between equals" {
-  expect fewest_hours(barrow, [journey_by([10, 16])]) == [at("11:00")]
-  expect fewest_hours(barrow, [journey_by([10, 16]), journey_by([14, 16])]) == [at("13:00")]
-  expect fewest_hours(barrow, [journey_by([14, 16]), journey_by([10, 12])])
+  setting = small_setting()
+  expect fewest_hours(setting, [journey_by([10, 16])]) == [at("11:00")]
+  expect fewest_hours(setting, [journey_by([10, 16]), journey_by([14, 16])]) == [at("13:00")]
+  expect fewest_hours(setting, [journey_by([14, 16]), journey_by([10, 12])])
     == [at("11:00"), at("13:00")]
-  expect fewest_hours(barrow, [journey_by([10, 10])]) is none
+  expect fewest_hours(setting, [journey_by([10, 10])]) is none
 }

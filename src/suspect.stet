@@ -18,10 +18,9 @@ pub fn plan_journey(edit rng: Rng, case: Case) -> Journey {
   claim fairness.is_fair(case, result)
 
   guilty = case.guilty_journeys()
-  scene = case.setting.scene
-  hours = crime_hours.filter(hour => guilty.any(trip => trip.place_at(hour) == :station(scene)))
+  hours = crime_hours.filter(hour => guilty.any(trip => case.setting.is_at_scene(trip, hour)))
   hour = pick(edit rng, hours)
-  in_time = guilty.filter(trip => trip.place_at(hour) == :station(scene))
+  in_time = guilty.filter(trip => case.setting.is_at_scene(trip, hour))
 
   // Each of these can be rehearsed as the real journey.
   prove every trip in in_time { case.setting.could_be_real(trip) }

@@ -41,7 +41,6 @@ fn candidates(inquiry: Inquiry, hour: Minute) -> List<Journey> {
   claim every journey: Journey { result.has(journey) == is_theory(inquiry, hour, journey) }
 
   inquiry.case.journeys.filter(journey => {
-    journey.place_at(hour) == :station(inquiry.case.setting.scene)
-      and inquiry.agrees_with_reports(journey)
+    inquiry.case.setting.is_at_scene(journey, hour) and inquiry.agrees_with_reports(journey)
   })
 }
