@@ -42,7 +42,7 @@ fn prosecution(ending: Ending) -> Text {
 // A station where an instant change of trains would have saved the alibi.
 fn fatal_change(ending: Ending) -> Station? {
   setting = ending.inquiry.case.setting
-  cited = ending.cited.map(number => ending.inquiry.statements[number - 1])
+  cited = ending.cited.map(number => ending.inquiry.statement(number))
   for station in 0..station_count {
     hurried = with_instant_change(setting, station)
     if hurried.journeys.any(journey => ending.inquiry.fits(journey, cited)) { return station }
@@ -68,7 +68,7 @@ fn defence(ending: Ending, rebuttal: Journey, story: Journey) -> Text {
   var rows: List<Text> = ["THE ALIBI STANDS. The suspect wins.", ""]
   if ending.cited.is_empty() {
     rows.push("No accusation is made, and the suspect catches the evening train.")
-  } else if inquiry.fits(story, ending.cited.map(number => inquiry.statements[number - 1])) {
+  } else if inquiry.fits(story, ending.cited.map(number => inquiry.statement(number))) {
     rows.push("The suspect's story fits {statements_listed(ending.cited)} and every verified fact.")
   } else {
     rows.push(

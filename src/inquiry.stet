@@ -127,8 +127,15 @@ pub fn Inquiry.record_answer(edit self, answer: Whereabouts) {
 }
 
 pub fn Inquiry.statement(self, number: Int) -> Statement {
-  if not (1 <= number <= @statements.size) { fail Refusal.no_such_statement }
+  require 1 <= number <= @statements.size
+
   @statements[number - 1]
+}
+
+// The same, for a number that a player chose, and which may be no statement's.
+fn Inquiry.look_up(self, number: Int) -> Statement {
+  if not (1 <= number <= @statements.size) { fail Refusal.no_such_statement }
+  @statement(number)
 }
 
 // Returns the answer with this number, or fails if the constable can't be sent to check it.
@@ -137,7 +144,7 @@ pub fn Inquiry.answer_to_check(self, number: Int) -> Whereabouts {
   claim if succeeds { @statements[number - 1] == :answer(result) }
 
   if @checks_left() == 0 { fail Refusal.no_checks_left }
-  :answer(answer) = @statement(number) else fail Refusal.denial_checked
+  :answer(answer) = @look_up(number) else fail Refusal.denial_checked
   if @findings.any(finding => finding.checked == number) { fail Refusal.already_checked }
   answer
 }
@@ -172,12 +179,12 @@ pub fn Inquiry.verified_facts(self) -> List<Whereabouts> {
 
 // Whether the constable confirmed the answer, and didn't come back with no witness.
 pub fn Inquiry.is_confirmation(self, finding: Finding) -> Bool {
-  @statements[finding.checked - 1] == :answer(finding.fact)
+  @statement(finding.checked) == :answer(finding.fact)
 }
 
 // The answer that was checked, if the constable found no witness for it.
 pub fn Inquiry.unwitnessed_answer(self, finding: Finding) -> Whereabouts? {
-  :answer(said) = @statements[finding.checked - 1] else panic("only an answer can be checked")
+  :answer(said) = @statement(finding.checked) else panic("only an answer can be checked")
   if @is_confirmation(finding) { none } else { said }
 }
 
@@ -306,7 +313,7 @@ pub fn Inquiry.judge(self, cited: [Int]) -> Verdict {
   }
 
   if cited.size > max_cited { fail Refusal.too_many_cited }
-  statements = cited.map(number => @statement(number))
+  statements = cited.map(number => @look_up(number))
   journey = @case.journeys.first_where(journey => @fits(journey, statements)) else return :broken
   :stands(journey)
 }

@@ -65,7 +65,7 @@ pub fn statement(setting: Setting, said: Statement) -> Text {
 }
 
 pub fn numbered_statement(inquiry: Inquiry, number: Int) -> Text {
-  "  {number}. {statement(inquiry.case.setting, inquiry.statements[number - 1])}"
+  "  {number}. {statement(inquiry.case.setting, inquiry.statement(number))}"
 }
 
 pub fn latest_statement(inquiry: Inquiry) -> Text {

@@ -50,7 +50,7 @@ fn cited_answers(inquiry: Inquiry, cited: [Int]) -> List<Whereabouts> {
   }
 
   cited.filter_map(number => {
-    if inquiry.statements[number - 1] is :answer(answer) { answer } else { none }
+    if inquiry.statement(number) is :answer(answer) { answer } else { none }
   })
 }
 
