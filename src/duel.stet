@@ -32,7 +32,7 @@ pub data Ending { inquiry: Inquiry, truth: Journey, cited: List<Int>, verdict: V
 
 pub fn Duel.new(take case: Case, take truth: Journey) -> Duel {
   require case.journeys.has(truth) and case.setting.is_guilty(truth)
-  proved require case.setting.could_be_real(truth)
+  proved require case.setting.is_possible_and_guilty(truth)
 
   // Nothing about the truth goes into the record.
   claim identical(result.inquiry, Inquiry.new(case)) and result.truth == truth

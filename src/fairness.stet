@@ -15,7 +15,7 @@ pub spec fn is_fair(case: Case, truth: Journey) -> Bool {
   opaque
 
   story = cover_story(Inquiry.new(case), truth)
-  case.setting.could_be_real(truth) and any time: Minute {
+  case.setting.is_possible_and_guilty(truth) and any time: Minute {
     9 * 60 < time < 17 * 60
       and time % 30 == 0
       and story.place_at(time) != truth.place_at(time)
@@ -42,7 +42,7 @@ pub spec fn has_fair_journey(case: Case) -> Bool {
 pub data Rehearsal { truth: Journey, lie_count: Int, is_fair: Bool }
 
 pub fn rehearse(case: Case, truth: Journey) -> Rehearsal {
-  proved require case.setting.could_be_real(truth)
+  proved require case.setting.is_possible_and_guilty(truth)
 
   claim result.truth == truth and result.is_fair == is_fair(case, truth)
 
@@ -60,7 +60,7 @@ pub fn rehearse(case: Case, truth: Journey) -> Rehearsal {
 
 // Plays out asking about this time first, `check 2` and `accuse 1 2`.
 fn detective_wins_at(case: Case, truth: Journey, story: Journey, time: Minute) -> Bool {
-  proved require case.setting.could_be_real(truth)
+  proved require case.setting.is_possible_and_guilty(truth)
   proved require 9 * 60 < time < 17 * 60 and story.place_at(time) != truth.place_at(time)
 
   claim result == not connects(case, story, truth, time)
@@ -86,6 +86,9 @@ pub fn find_journey(rng: Rng, case: Case) -> Journey? {
   draws.shuffle(edit guilty)
 
   // Shuffling loses no journey, so the search misses none.
-  prove every truth: Journey { guilty.has(truth) == case.setting.could_be_real(truth) }
+  prove every truth: Journey {
+    guilty.has(truth) == case.setting.is_possible_and_guilty(truth)
+  }
+
   guilty.first_where(truth => rehearse(case, truth).is_fair)
 }

@@ -200,7 +200,7 @@ pub spec fn Inquiry.unwitnessed_are_false_on(self, journey: Journey) -> Bool {
 // Whether the suspect could really have made this journey, given all that the constable has
 // reported.
 pub spec fn Inquiry.could_be_real(self, journey: Journey) -> Bool {
-  @case.setting.could_be_real(journey)
+  @case.setting.is_possible_and_guilty(journey)
     and (every finding in @findings { journey.place_at(finding.fact.time) == finding.fact.place })
     and @unwitnessed_are_false_on(journey)
 }

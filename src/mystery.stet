@@ -35,8 +35,8 @@ pub fn Setting.is_guilty(self, journey: Journey) -> Bool {
   crime_hours.any(hour => @is_at_scene(journey, hour))
 }
 
-// Whether the suspect could really have made this journey, and committed the crime on it.
-pub spec fn Setting.could_be_real(self, journey: Journey) -> Bool {
+// Whether the journey is possible and takes in the crime, whatever the constable may report later.
+pub spec fn Setting.is_possible_and_guilty(self, journey: Journey) -> Bool {
   @is_possible(journey) and @is_guilty(journey)
 }
 

@@ -22,7 +22,7 @@ pub type Outing {
   guilty: List<Journey>,
 }
   claim every journey: Journey {
-    @guilty.has(journey) == @inquiry.case.setting.could_be_real(journey)
+    @guilty.has(journey) == @inquiry.case.setting.is_possible_and_guilty(journey)
   }
   // The player is never stranded.
   claim @so_far.start == @inquiry.case.setting.home

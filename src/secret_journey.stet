@@ -23,7 +23,7 @@ const help = help_page("""
 pub type Stage = setting_out | being_questioned
 
 pub fn make(edit player: Player, edit rng: Rng, case: Case) -> Journey {
-  claim if succeeds { case.setting.could_be_real(result) }
+  claim if succeeds { case.setting.is_possible_and_guilty(result) }
 
   say("First, your secret journey. You have to {errand(case.setting)}.")
   say(help)

@@ -23,7 +23,7 @@ pub fn plan_journey(edit rng: Rng, case: Case) -> Journey {
   in_time = guilty.filter(trip => case.setting.is_at_scene(trip, hour))
 
   // Each of these can be rehearsed as the real journey.
-  prove every trip in in_time { case.setting.could_be_real(trip) }
+  prove every trip in in_time { case.setting.is_possible_and_guilty(trip) }
   weighed = rng.sample(in_time, journeys_weighed).map(truth => fairness.rehearse(case, truth))
   if weighed.filter(plan => plan.is_fair).min_by(plan => plan.lie_count) is some(best) {
     return best.truth
