@@ -1,5 +1,5 @@
 import ./duel { Duel }
-import ./samples { ashby, barrow, calder, duel_after, journey_by, seen, small_setting }
+import ./samples { ashby, barrow, calder, duel_after, journey_by, seen, small_case }
 
 test "a broken alibi ends with the evidence and both itineraries" {
   var duel = duel_after([12, 14])
@@ -55,8 +55,7 @@ test "a suspect who is let go still has both itineraries shown" {
 }
 
 test "the ending says when it was a change of trains that broke the alibi" {
-  case = Case.of(small_setting(change_at_barrow: 11)) else panic("it's a case")
-  var duel = Duel.new(case, journey_by([12, 14]))
+  var duel = Duel.new(small_case(change_at_barrow: 11), journey_by([12, 14]))
   duel.record_answer(seen("11:30", :station(ashby)))
   duel.record_answer(seen("12:00", :station(barrow)))
   duel.record_answer(seen("12:30", :station(ashby)))

@@ -1,4 +1,4 @@
-import ./samples { ashby, at, barrow, calder, inquiry_with, seen, small_setting, trains }
+import ./samples { ashby, at, barrow, calder, inquiry_with, seen, small_case, trains }
 
 test "statements that no trains connect break the alibi, but only if they're cited" {
   inquiry = inquiry_with([seen("11:30", :station(calder)), seen("12:30", :station(ashby))])
@@ -24,7 +24,7 @@ test "verified facts count without being cited" {
 
 test "one minute too few to change trains breaks an alibi" {
   change = each(10, 11)
-  var inquiry = Inquiry.new(Case.of(small_setting(change)) else panic("it's a case"))
+  var inquiry = Inquiry.new(small_case(change))
   inquiry.record_answer(seen("11:30", :station(ashby)))
   inquiry.record_answer(seen("12:00", :station(barrow)))  // Train 12 got in at 11:55.
   inquiry.record_answer(seen("12:30", :station(ashby)))   // Train 11 left at 12:05.

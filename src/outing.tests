@@ -1,14 +1,11 @@
 import ./casebook
-import ./mystery { Setting }
-import ./railway { Railway }
 import ./samples {
-  ashby, at, barrow, calder, duel_after, journey_by, seen, small_case, small_setting, trains,
+  ashby, barrow, calder, case_with, dalby, duel_after, hop, journey_by, seen, small_case, trains,
 }
-import ./timetable { Timetable }
 
 test "a journey is complete once it takes in the crime and the arrest" {
   var outing = Outing.new(small_case())
-  expect outing.departures().map(hop => hop.train) == [10, 12, 14]
+  expect outing.departures().map(next => next.train) == [10, 12, 14]
   outing.ride(12, barrow)
   expect outing.station() == barrow and not outing.is_complete()
   outing.ride(16, calder)
@@ -23,7 +20,7 @@ test "a ride has to go from here to a later stop" {
 }
 
 test "a train that has gone, or leaves too soon to change, can't be caught" {
-  var outing = Outing.new(Case.of(small_setting(change_at_barrow: 11)) else panic("it's a case"))
+  var outing = Outing.new(small_case(change_at_barrow: 11))
   outing.ride(12, barrow)
   expect outing.ride(10, calder) fails :gone(_)
   expect outing.ride(11, ashby) fails :too_tight(_)
@@ -46,15 +43,13 @@ test "undo takes back one train" {
 
 test "undo keeps an earlier ride on the same train" {
   // Train 10 is left at Barrow, overtaken by train 12, and boarded again at Dalby.
-  dalby: Station = 3
-  timetable = Timetable.new([1; 6], [
-    Hop { train: 10, from: ashby, to: barrow, departs: at("10:40"), arrives: at("10:55") },
-    Hop { train: 10, from: barrow, to: dalby, departs: at("10:55"), arrives: at("11:40") },
-    Hop { train: 12, from: barrow, to: dalby, departs: at("11:05"), arrives: at("11:20") },
-    Hop { train: 10, from: dalby, to: calder, departs: at("11:40"), arrives: at("11:55") },
+  case = case_with(change_minutes: 1, hops: [
+    hop(10, ashby, barrow, "10:40"),
+    hop(10, barrow, dalby, "10:55", minutes: 45),
+    hop(12, barrow, dalby, "11:05"),
+    hop(10, dalby, calder, "11:40"),
   ])
-  setting = Setting { ..small_setting(), railway: Railway { ..small_setting().railway, timetable } }
-  var outing = Outing.new(Case.of(setting) else panic("it's a case"))
+  var outing = Outing.new(case)
   outing.ride(10, barrow)
   outing.ride(12, dalby)
   outing.ride(10, calder)
@@ -67,7 +62,7 @@ test "any guilty journey can be made, a train at a time" {
   case = casebook.draw(edit rng)
   for journey in rng.sample(case.guilty_journeys(), 20) {
     var outing = Outing.new(case)
-    for ride in journey.hops.chunks_by(hop => hop.train) {
+    for ride in journey.hops.chunks_by(taken => taken.train) {
       outing.ride(ride[0].train, ride[ride.size - 1].to)
     }
 
@@ -107,7 +102,7 @@ test "a reopened journey has to keep to a sighting, even when that train is take
   sighting = seen("13:00", :train(14))
   var outing = reopened_after_check([12, 14], sighting)
   outing.undo()
-  expect outing.departures().map(hop => hop.train) == [11, 14]
+  expect outing.departures().map(next => next.train) == [11, 14]
   expect outing.ride(16, calder) fails :dead_end(:sighting(Whereabouts {
     time: 780,
     place: :train(14),
@@ -123,7 +118,7 @@ test "a reopened journey can't make true an answer that found no witness" {
   // Going round by Ashby would fit the sighting, on train 14 at 13:00.
   var outing = reopened_after_check([12, 14], seen("12:30", :station(ashby)))
   outing.undo()
-  expect outing.departures().map(hop => hop.train) == [14]
+  expect outing.departures().map(next => next.train) == [14]
   expect outing.ride(11, ashby) fails :dead_end(:lie(2))
 }
 

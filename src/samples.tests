@@ -17,11 +17,30 @@ import ./timetable { Hop, Journey, Place, Station, Timetable, TrainNumber }
 pub const ashby: Station = 0
 pub const barrow: Station = 1
 pub const calder: Station = 2
+pub const dalby: Station = 3
 
 pub fn at(time: Str) -> Minute { clock.parse(time) else panic("a test's time is valid") }
 
-fn hop(train: TrainNumber, from: Station, to: Station, departs: Str) -> Hop {
-  Hop { train, from, to, departs: at(departs), arrives: at(departs) + 15 }
+// A hop takes a quarter of an hour, unless its test says otherwise.
+pub fn hop(
+  train: TrainNumber,
+  from: Station,
+  to: Station,
+  departs: Str,
+  minutes: Minute = 15,
+) -> Hop {
+  Hop { train, from, to, departs: at(departs), arrives: at(departs) + minutes }
+}
+
+fn setting_on(timetable: Timetable) -> Setting {
+  railway = Railway {
+    names: ["Ashby", "Barrow", "Calder", "Dalby", "Elmsea", "Frome"],
+    map: "A---B---C",
+    lines: [],
+    timetable,
+  }
+
+  Setting { railway, crime: "A hat was stolen at", scene: barrow, home: ashby, arrested_at: calder }
 }
 
 pub fn small_setting(change_at_barrow: Minute = 10) -> Setting {
@@ -35,17 +54,18 @@ pub fn small_setting(change_at_barrow: Minute = 10) -> Setting {
     hop(14, barrow, calder, "12:55"),
     hop(16, barrow, calder, "14:10"),
   ]
-  railway = Railway {
-    names: ["Ashby", "Barrow", "Calder", "Dalby", "Elmsea", "Frome"],
-    map: "A---B---C",
-    lines: [],
-    timetable: Timetable.new([5, change_at_barrow, 5, 5, 5, 5], hops),
-  }
-
-  Setting { railway, crime: "A hat was stolen at", scene: barrow, home: ashby, arrested_at: calder }
+  setting_on(Timetable.new([5, change_at_barrow, 5, 5, 5, 5], hops))
 }
 
-pub fn small_case() -> Case { Case.of(small_setting()) else panic("the sample is a case") }
+pub fn small_case(change_at_barrow: Minute = 10) -> Case {
+  Case.of(small_setting(change_at_barrow)) else panic("the sample is a case")
+}
+
+// The small case's crime, with other trains. A change takes the same minutes at every station.
+pub fn case_with(change_minutes: Minute, hops: [Hop]) -> Case {
+  Case.of(setting_on(Timetable.new([change_minutes; 6], hops)))
+    else panic("a test's trains allow both the crime and an alibi")
+}
 
 // The train of each hop.
 pub fn trains(journey: Journey) -> List<Int> { journey.hops.map(hop => Int(hop.train)) }
