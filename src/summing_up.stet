@@ -245,8 +245,24 @@ fn denied_hours(case: Case, clues: [Whereabouts]) -> List<Minute> {
   fewest_hours(case.setting, journeys) else panic("no innocent journey fits the clues")
 }
 
+spec fn all_at_scene(setting: Setting, journeys: [Journey], hours: [Minute]) -> Bool {
+  every journey in journeys {
+    any hour in hours { journey.place_at(hour) == :station(setting.scene) }
+  }
+}
+
 // The fewest hours such that every journey is at the scene on one of them, and then the earliest.
 fn fewest_hours(setting: Setting, journeys: [Journey]) -> List<Minute>? {
+  claim if result is some(hours) {
+    choices_of_hours().has(hours)
+      and all_at_scene(setting, journeys, hours)
+      and every other in choices_of_hours() {
+        if all_at_scene(setting, journeys, other) {
+          hours.size < other.size or (hours.size == other.size and hours <= other)
+        }
+      }
+  }
+
   choices_of_hours()
     .filter(hours => journeys.all(journey => hours.any(hour => setting.is_at_scene(journey, hour))))
     .min_by(hours => (hours.size, hours))
