@@ -4,25 +4,17 @@
 It shares nothing with the program: it reads the printed timetable, and walks the day a minute at a
 time. To referee more cases, pass their number.
 """
-import os
 import random
 import re
-import subprocess
 import sys
-from collections import Counter, defaultdict
-from functools import lru_cache
+from collections import Counter
 from itertools import combinations
 
-from refereeing.model import (CRIME_HOURS, END, QUESTION_TIMES, START, Call, Case, Demand, Inquiry, Railway, Report,
-                              Ride, Whereabouts, quickest, without_last_train)
-
-PROMPTS = ("Inspector?", "or release?", "where to?", "or done?", "(Really, ")
-TIME = r"(\d\d:\d\d)"
-PLACE = r"(?:at|on train) (\w+)"  # A place is a station's name or a train's number.
-RIDE = rf"train (\d+) +{TIME} (\w+) +-> {TIME} (\w+)"
-NO_WAY = "No trains could get there that day."
-NO_TRAIN = "There's no train to take back."
-STATEMENTS = r"statements? (\d(?:, \d)*(?: and \d)?)"
+from refereeing.model import (CRIME_HOURS, END, QUESTION_TIMES, START, Demand, Inquiry, Ride, Whereabouts, quickest,
+                              without_last_train)
+from refereeing.reading import (NO_TRAIN, NO_WAY, PLACE, RIDE, STATEMENTS, TIME, clock, find, itinerary, listed,
+                                minutes, quoted_statements, read_case, read_inquiry, rides_in, statements_in, where)
+from refereeing.session import Session
 
 # Each of these has to come up in some game, or the rules about it weren't tried.
 MUST_SEE = [
@@ -38,95 +30,28 @@ MUST_SEE = [
 HEMMED_IN = [(777, "10 f; 23 a; done; 10; a; a; a; a"), (3, "auto; a; 13; b; 18; b"), (3, "auto; b; b; 13; b; b")]
 
 
-def minutes(text):
-    return int(text[:2]) * 60 + int(text[3:])
-
-
-def clock(time):
-    return f"{time // 60:02}:{time % 60:02}"
-
-
-def where(place):
-    return f"on train {place}" if place.isdigit() else f"at {place}"
-
-
-def listed(items, conjunction):
-    *others, last = map(str, items)
-    return f"{', '.join(others)} {conjunction} {last}" if others else last
-
-
-def rides_in(text):
-    return [Ride(train, origin, minutes(departs), to, minutes(arrives))
-            for train, departs, origin, arrives, to in re.findall(RIDE, text)]
-
-
-@lru_cache(maxsize=16)
-def find_unwrapped(pattern, text):
-    return re.findall(pattern, " ".join(text.split()))
-
-
 class Game:
+    """A game that's under way, and what the referee has noted about it."""
+
     def __init__(self, number, role):
-        self.command = [os.environ["PROGRAM"], "--case", str(number), "--as", role]
-        self.process = subprocess.Popen(self.command, stdin=subprocess.PIPE, stdout=subprocess.PIPE, text=True)
-        # What's asked of the Sergeant, and the replies, are kept out of `typed` and `text`.
-        self.typed, self.text, self.advice = "", "", ""
+        self.session = Session(number, role)
+        self.case = read_case(self.text)
         self.curiosity = random.Random(f"{number} {role}")
         self.lies_needed = []
-        self.repeats = []  # Where in `typed` and `text` the same journey was made again.
-        self.read()
-        change = {name: int(n) for name, n in re.findall(r"(\w+) +(\d+) minutes to change", self.text)}
-        calls = defaultdict(list)
-        for line in self.text.splitlines():
-            if line.startswith("Train  "):
-                trains = [half.split()[1:] for half in line.split(" | ")]
-            elif re.match(r"\w+ +\d\d:\d\d .* \| ", line):
-                for numbers, half in zip(trains, line.split(" | ")):
-                    station, *times = half.split()
-                    for train, time in zip(numbers, times):
-                        calls[train].append(Call(minutes(time), station))
-        [scene] = self.find(r"(\w+)\. The station clock")
-        [(home, arrested_at)] = self.find(r"seen at (\w+) at 09:00, was arrested at (\w+)")
-        self.case = Case(Railway(change, dict(calls)), scene, home, arrested_at)
+        self.repeats = []  # Where in the session's `typed` and `text` the same journey was made again.
 
-    def read(self):
-        """Reads to the next prompt, or the end. Returns what was read."""
-        before = len(self.text)
-        for line in self.process.stdout:
-            self.text += line
-            if any(prompt in line for prompt in PROMPTS):
-                break
-        return self.text[before:]
-
-    def send(self, line):
-        self.judge_route()
-        self.typed += line + "\n"
-        print(line, file=self.process.stdin, flush=True)
-        return self.read()
-
-    def consult(self, line):
-        """Asks the Sergeant, and returns the reply. The same prompt has to follow it."""
-        before = self.text
-        print(line, file=self.process.stdin, flush=True)
-        reply, prompt = self.read()[1:].split("\n\n")
-        assert before.endswith(f"\n\n{prompt}")
-        self.text = before
-        self.advice += f"{line}\n{reply}\n"
-        return reply
-
-    def find(self, pattern):
-        return find_unwrapped(pattern, self.text)
+    @property
+    def text(self):
+        return self.session.text
 
     @property
     def inquiry(self):
-        answers = self.find(rf'(\d)\. "At {TIME} I was {PLACE}')
-        reports = self.find(rf"constable (confirms|finds no witness for) statement (\d)[:.] (?:But )?"
-                            rf"a (porter|guard) saw the suspect at {TIME} {PLACE}")
-        assert all((witness == "guard") == place.isdigit() for _, _, witness, _, place in reports)
-        return Inquiry(self.case,
-                       {int(number): Whereabouts(minutes(time), place) for number, time, place in answers},
-                       [Report(int(number), outcome == "confirms", Whereabouts(minutes(time), place))
-                        for outcome, number, _, time, place in reports])
+        return read_inquiry(self.case, self.text)
+
+    def send(self, line):
+        """Makes a move, after asking for a route, so that one is tried at every prompt."""
+        self.judge_route()
+        return self.session.send(line)
 
     def judge_route(self):
         """Asks for a random route."""
@@ -134,7 +59,7 @@ class Game:
         time, to = rng.choice(range(START, END, 30)), rng.choice(railway.stations)
         running = [train for train in railway.trains if railway.is_running(train, time)]
         origin = rng.choice([*railway.stations, *running, rng.choice(railway.trains)])
-        reply = self.consult(f"route {origin} {clock(time)} {to}")
+        reply = self.session.consult(f"route {origin} {clock(time)} {to}")
         if origin in running:
             left = railway.last_call(origin, time)
             firsts = [Ride(origin, left.station, left.time, stop.station, stop.time)
@@ -163,10 +88,10 @@ class Game:
                          f"statement {lies[0]} would be a lie" if len(lies) == 1 else
                          f"statements {listed(lies, 'and')} would be lies")
             rows.append(f"{clock(hour)}: {needs}")
-            reply = self.consult(f"theory {clock(hour)}")
+            reply = self.session.consult(f"theory {clock(hour)}")
             assert reply.splitlines()[0] == rows[-1]
             assert rides_in(reply) in ([ridden for rank, ridden in ranked if rank == best] or [[]])
-        assert self.consult("theories") == "\n  ".join(rows)
+        assert self.session.consult("theories") == "\n  ".join(rows)
         self.lies_needed.append((inquiry, needed))
 
     def judge_summing_up(self, cited):
@@ -218,29 +143,22 @@ class Game:
             return f"You were seen {where(report.sighting.place)} at {clock(report.sighting.time)}"
         return f"{report.number} would be true"
 
-    def itinerary(self, heading):
-        """The rides under the latest such heading, which have to be a possible journey."""
-        ridden = rides_in(self.text.rsplit(heading, 1)[1].split("\n\n")[0])
-        assert self.case.is_possible(ridden)
-        return ridden
-
     def finish(self, cited):
         """Checks the ending, and returns whether the alibi was broken."""
-        assert self.process.wait() == 0
-        unadvised = subprocess.run(self.command, input=self.typed, capture_output=True, text=True)
-        assert unadvised.stdout == self.text, "asking the Sergeant changed the game"
+        self.session.expect_exit()
+        assert self.session.replay(self.session.typed) == self.text, "asking the Sergeant changed the game"
         inquiry, case = self.inquiry, self.case
         is_broken = "THE ALIBI IS BROKEN" in self.text
         assert is_broken != ("THE ALIBI STANDS" in self.text)
         assert is_broken == (inquiry.count_journeys(cited) == 0)
-        truth, story = self.itinerary("WHAT REALLY HAPPENED"), self.itinerary("THE SUSPECT'S STORY")
+        truth, story = itinerary(self.case, "WHAT REALLY HAPPENED", self.text), itinerary(self.case, "THE SUSPECT'S STORY", self.text)
         assert case.hours_at_scene(truth) and not case.hours_at_scene(story)
         assert case.keeps_to(truth, inquiry.facts)
         for report in inquiry.reports:
             answer = inquiry.answers[report.number]
             assert report.is_confirmed == case.keeps_to(truth, [answer])
             assert report.sighting.time == (answer.time if report.is_confirmed else answer.time + 30)
-        assert len(inquiry.answers) <= 6 and len(self.find("The constable (?:confirms|finds)")) <= 2
+        assert len(inquiry.answers) <= 6 and len(find("The constable (?:confirms|finds)", self.text)) <= 2
         assert is_broken == ("THE SUMMING-UP" in self.text)
         if is_broken:
             self.judge_prosecution(cited)
@@ -251,36 +169,32 @@ class Game:
         self.judge_truth(truth)
         return is_broken
 
-    def statements_in(self, pattern):
-        """The numbers that the pattern's group lists, or none if it wasn't printed."""
-        return [int(number) for number in re.findall(r"\d", "".join(self.find(pattern)))]
-
     def judge_prosecution(self, cited):
         inquiry = self.inquiry
-        [(said, verified)] = self.find("what the suspect said:(.*) what was verified:(.*) THE SUMMING-UP")
-        assert [int(number) for number in re.findall(r'(\d)\. "', said)] == sorted(set(cited))
+        [(said, verified)] = find("what the suspect said:(.*) what was verified:(.*) THE SUMMING-UP", self.text)
+        assert quoted_statements(said) == sorted(set(cited))
         shown = [(minutes(time), place) for time, place in re.findall(rf"{TIME} {PLACE}", verified)]
         assert shown == sorted({(START, inquiry.case.home), *inquiry.facts})
         too_tight = [(str(change), station) for station, change in inquiry.case.railway.change.items()
                      if inquiry.count_journeys(cited, instant_change_at=station) > 0]
-        assert self.find(r"but for the (\d+) minutes that it takes to change at (\w+)") == too_tight[:1]
+        assert find(r"but for the (\d+) minutes that it takes to change at (\w+)", self.text) == too_tight[:1]
 
     def judge_defence(self, cited, story):
         inquiry = self.inquiry
         assert ("No accusation is made" in self.text) == (not cited)
-        assert self.statements_in(rf"fits {STATEMENTS} and every verified fact") == sorted(set(cited))
+        assert statements_in(rf"fits {STATEMENTS} and every verified fact", self.text) == sorted(set(cited))
         if cited:
             needs_another = not inquiry.fits(story, cited)
             assert ("The defence shows" in self.text) == needs_another
-            assert not needs_another or inquiry.fits(self.itinerary("The defence shows"), cited)
-        missed = self.statements_in(rf"Citing {STATEMENTS} would have broken")
+            assert not needs_another or inquiry.fits(itinerary(self.case, "The defence shows", self.text), cited)
+        missed = statements_in(rf"Citing {STATEMENTS} would have broken", self.text)
         assert len(missed) == (inquiry.fewest_to_cite() or 0)
         assert not missed or inquiry.count_journeys(missed) == 0
 
     def judge_story(self, story):
         inquiry = self.inquiry
         left_out = inquiry.lies(story)
-        assert self.statements_in(rf"No journey fits all that was said\. This one leaves out {STATEMENTS}") == left_out
+        assert statements_in(rf"No journey fits all that was said\. This one leaves out {STATEMENTS}", self.text) == left_out
         unchecked = Inquiry(inquiry.case, inquiry.answers, reports=[])
         for more in combinations(inquiry.answers, len(inquiry.answers) - len(left_out) + 1):
             assert unchecked.count_journeys([1, *more]) == 0
@@ -289,10 +203,10 @@ class Game:
     def judge_truth(self, truth):
         inquiry, case = self.inquiry, self.case
         hour = case.hours_at_scene(truth)[0]
-        assert self.find(rf"The clock at (\w+) was striking {TIME}") == [(case.scene, clock(hour))]
+        assert find(rf"The clock at (\w+) was striking {TIME}", self.text) == [(case.scene, clock(hour))]
         lie_times = {number: inquiry.answers[number].time for number in inquiry.lies(truth)}
         lies = [(str(number), clock(time), case.place_at(truth, time)) for number, time in lie_times.items()]
-        assert self.find(rf"Statement (\d) was a lie: at {TIME} the suspect was {PLACE}") == lies
+        assert find(rf"Statement (\d) was a lie: at {TIME} the suspect was {PLACE}", self.text) == lies
         for earlier, needed in self.lies_needed:
             assert hour in needed, "the Sergeant ruled out the real hour"
             assert needed[hour] <= len(earlier.lies(truth))
@@ -356,7 +270,7 @@ def make_journey(game, rng, ridden):
         assert is_over == ("Your real journey" in reply)
         if not is_over:
             judge_journey_prompt(inquiry, ridden, reply)
-    made = game.itinerary("Your real journey")
+    made = itinerary(game.case, "Your real journey", game.text)
     assert inquiry.can_stay(rides_in(reply))
     for time in range(START, case.end_of(ridden).time if typed == "auto" else END, 30):
         assert case.place_at(made, time) == case.place_at(ridden, time)
@@ -365,9 +279,9 @@ def make_journey(game, rng, ridden):
 
 def go_back(game, rng):
     """Types undo at a question, and makes the same journey or a random one. Returns the last reply."""
-    typed, text = len(game.typed), len(game.text)
-    record = game.inquiry.answers, game.inquiry.reports, game.find(f"Where were you at {TIME}")[-1]
-    was = game.itinerary("Your real journey")
+    typed, text = len(game.session.typed), len(game.text)
+    record = game.inquiry.answers, game.inquiry.reports, find(f"Where were you at {TIME}", game.text)[-1]
+    was = itinerary(game.case, "Your real journey", game.text)
     reply = game.send("undo")
     assert reply.startswith("\nThe Inspector waits while you think back.\n\nIt's ")
     judge_journey_prompt(game.inquiry, without_last_train(was), reply)
@@ -378,30 +292,29 @@ def go_back(game, rng):
     else:
         reply = make_journey(game, rng, without_last_train(was))
     assert re.fullmatch(r'\nYour real journey.*\n(  train.*\n)+\n"Where were you.*\n\(Really.*\n', reply)
-    assert record == (game.inquiry.answers, game.inquiry.reports, game.find(f"Where were you at {TIME}")[-1])
+    assert record == (game.inquiry.answers, game.inquiry.reports, find(f"Where were you at {TIME}", game.text)[-1])
     if rides_in(reply) == was:
-        game.repeats.append((slice(typed, len(game.typed)), slice(text, len(game.text))))
+        game.repeats.append((slice(typed, len(game.session.typed)), slice(text, len(game.text))))
     return reply
 
 
 def replay_without_repeats(game):
-    typed, text = list(game.typed), list(game.text)
+    typed, text = list(game.session.typed), list(game.text)
     for lines, replies in reversed(game.repeats):
         del typed[lines], text[replies]
-    straight = subprocess.run(game.command, input="".join(typed), capture_output=True, text=True)
-    assert straight.stdout == "".join(text), "making the same journey again changed the game"
+    assert game.session.replay("".join(typed)) == "".join(text), "making the same journey again changed the game"
 
 
 def play_suspect(game, rng):
     case, railway = game.case, game.case.railway
     reply = make_journey(game, rng, [])
-    second_thoughts = random.Random(str(game.command[1:]))
-    truth = game.itinerary("Your real journey")
+    second_thoughts = random.Random(str(game.session.command[1:]))
+    truth = itinerary(game.case, "Your real journey", game.text)
     while asked := re.search(f"Where were you at {TIME}", reply):
         assert re.search(rf"Really, you were {PLACE}", reply)[1] == case.place_at(truth, minutes(asked[1]))
         if second_thoughts.random() < (0.8 if game.inquiry.reports else 0.15):
             reply = go_back(game, second_thoughts)
-            truth = game.itinerary("Your real journey")
+            truth = itinerary(game.case, "Your real journey", game.text)
             continue
         answers = game.inquiry.answers
         story = [1, *answers]
@@ -430,11 +343,11 @@ def play_suspect(game, rng):
         reply = game.send(answer)
         assert game.inquiry.answers == {**answers, len(answers) + 2: (minutes(asked[1]), answer)}
     evidence = game.text.partition("THE ALIBI IS BROKEN")[2].partition("together with")[0]
-    cited = [int(number) for number in re.findall(r'(\d)\. "', evidence)]
+    cited = quoted_statements(evidence)
     assert len(cited) <= 3 and ("It won't do" in game.text) == bool(cited)
     assert len(cited) == (game.inquiry.fewest_to_cite() or 0)
     assert cited or (len(game.inquiry.answers), len(game.inquiry.reports)) == (6, 2)
-    assert truth == game.itinerary("WHAT REALLY HAPPENED")
+    assert truth == itinerary(game.case, "WHAT REALLY HAPPENED", game.text)
     replay_without_repeats(game)
     return game.finish(cited)
 
@@ -449,10 +362,10 @@ def main():
             try:
                 broken += play(game, random.Random(number))
             except Exception:
-                game.process.kill()
-                print(game.text, game.advice)
+                game.session.kill()
+                print(game.text, game.session.advice)
                 raise
-            seen.update(phrase for phrase in MUST_SEE if game.find(re.escape(phrase)) or phrase in game.advice)
+            seen.update(phrase for phrase in MUST_SEE if find(re.escape(phrase), game.text) or phrase in game.session.advice)
         print(f"as the {role}: {broken} of {cases} alibis were broken")
         assert 0 < broken < cases, "both verdicts should have been refereed"
     for number, opening in HEMMED_IN:
@@ -462,7 +375,7 @@ def main():
         for _ in range(10):
             go_back(game, rng)
         game.send("quit")
-        assert game.process.wait() == 0
+        game.session.expect_exit()
         replay_without_repeats(game)
         seen.update(phrase for phrase in MUST_SEE if phrase in game.text)
     print(dict(seen))
