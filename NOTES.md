@@ -82,9 +82,9 @@
   route from a station to itself is refused, as is any `route` line that doesn't name a route.
 - A route from a running train is shown from the station that the train last left, and changing from it
   takes the usual minutes. A route to that same station has to ride on and come back.
-- A theory fits every verified fact, and makes false each answer that found no witness. The denial is
-  never one of its lies. Between equally few lies, the lowest first number is taken, then the lowest
-  second, and so on.
+- A theory fits every verified fact, and makes false each answer that found no witness. An hour with no
+  such journey is ruled out. A theory's lies are the answers that it doesn't fit, and never the denial.
+  Between equally few, the lowest first number is taken, then the lowest second, and so on.
 - Theories still work when the questions and checks are spent. `theory` is refused without one of the
   five hours.
 - Where journeys tie for a route, a theory or a summing-up, one with the fewest trains is shown.

@@ -121,20 +121,23 @@ words that it prints. They don't show that it never crashes or hangs.
   accusation that's refused costs nothing.
 - The computer detective asks the question whose worst answer leaves the fewest journeys. It accuses
   whenever it can win, and never otherwise.
-- The computer suspect never contradicts itself, and one question and one check could catch it.
+- The computer suspect never contradicts itself, and only makes a journey that one question and one check
+  could catch.
 - The Sergeant's routes are the quickest, the theories have the fewest lies, and the real hour is never
   ruled out.
+- A summing-up picks the right reason for a broken alibi.
 
 The compiler also sees to it that the computer detective and the Sergeant can't read the real journey.
 
 **Each case is checked as it's made.** It's drawn again unless it has at least 40 false itineraries and
 40 guilty journeys, the crime could be on any of the five hours, and the detective could win.
 
-**The rest is only tested.** That includes reading what you type and acting on it, and all that's
+**Other things are only tested.** They include reading what you type and acting on it, and all that's
 printed, such as the hints and the ending. Only tests show that a good case is always found, that every
-ride that you could take is accepted, that the game goes by your new journey after you go back, and that
-every broken alibi gets a summing-up. A separate referee, test/referee.py, plays whole games in both
-parts and judges them from the printed timetable alone.
+ride that you could take is accepted, and that the game goes by your new journey after you go back. The
+same goes for every broken alibi getting a summing-up, and for a way that it calls too late being late.
+A separate referee, test/referee.py, plays whole games in both parts and judges them from the printed
+timetable alone.
 
 `stet prove --list-claims` lists exactly what's proved, including finer points that are left out here.
 `stet test --scripts` runs the tests and the referee.
